@@ -1,0 +1,63 @@
+// The cliff: who stands where, with how many votes, and how much water reaches them.
+
+pub const max_gardeners = 6
+pub const max_votes = 6
+pub const max_water = 99
+
+// Each drop evaporates at least this much. It's enough for a proposer to outbid the next ledge for
+// every vote and still keep some, so nobody is ever doomed to be rejected.
+pub const min_loss = max_gardeners
+
+pub type Votes = Int where 1 <= it <= max_votes
+pub type Measures = Int where 0 <= it <= max_water
+
+// `you` is the person at the keyboard. The others are played by the computer.
+pub table Gardener | title: Str {
+  you              | "You"
+  aster            | "Aster"
+  briar            | "Briar"
+  clover           | "Clover"
+  dill             | "Dill"
+  elder            | "Elder"
+  fern             | "Fern"
+}
+
+// `water` is what's left of the waterfall when it reaches this ledge.
+pub data Ledge { gardener: Gardener, votes: Votes, water: Measures }
+
+// The ledges that are still in reach, from the top. The water is at the first, whose gardener
+// proposes. Those left above aren't in the list, so nothing can count their votes or pay them.
+pub data Cliff { ledges: List<Ledge> }
+  where 1 <= ledges.size <= max_gardeners,
+    every i in 1..ledges.size { ledges[i].water + min_loss <= ledges[i - 1].water }
+
+pub fn Cliff.water(self) -> Measures { @ledges[0].water }
+pub fn Cliff.proposer(self) -> Gardener { @ledges[0].gardener }
+pub fn Cliff.is_last_ledge(self) -> Bool { @ledges.size == 1 }
+pub fn Cliff.total_votes(self) -> Int { @ledges.sum(ledge => ledge.votes) }
+
+// Returns how many ledges below the water this gardener is, or none if it's out of reach.
+pub fn Cliff.seat_of(self, gardener: Gardener) -> Int? {
+  @ledges.find_where(ledge => ledge.gardener == gardener)
+}
+
+// Returns the fewest votes that pass a proposal.
+pub fn Cliff.majority(self) -> Int {
+  claim 2 * result > @total_votes() >= 2 * (result - 1)
+
+  @total_votes() / 2 + 1
+}
+
+// Returns what's in reach once the water has fallen by one ledge.
+pub fn Cliff.below(self) -> Cliff {
+  require @ledges.size > 1
+  claim result.ledges == @ledges[1..]
+  claim result.water() < @water()
+
+  Cliff { ledges: copy @ledges[1..] }
+}
+
+// Says whether these shares, one for each gardener in reach, divide exactly the water remaining.
+pub fn Cliff.is_divided_by(self, shares: [Measures]) -> Bool {
+  shares.size == @ledges.size and shares.sum(share => Int(share)) == @water()
+}
