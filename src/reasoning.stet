@@ -1,0 +1,52 @@
+// How computer gardeners think: backward from the last ledge, where one gardener takes all that's
+// left, to what each can expect from waiting, and so to the price of each vote.
+import ./cliff { Cliff, Measures }
+import ./coalition { Seller, votes_won }
+
+// Says how a computer gardener votes on someone else's proposal.
+pub fn accepts(share: Measures, expected: Measures) -> Bool { share > expected }
+
+// Returns the least that wins over a gardener who expects this much from waiting.
+pub fn price(expected: Measures) -> Measures {
+  claim every share: Measures { accepts(share, expected) == (share >= result) }
+
+  expected + 1
+}
+
+// `waiting` has what each gardener below the proposer expects if the water falls.
+fn sellers(cliff: Cliff, waiting: [Measures]) -> List<Seller> {
+  require waiting.size == cliff.ledges.size - 1
+
+  List.filled_by(waiting.size, at => Seller {
+    votes: cliff.ledges[at + 1].votes,
+    price: price(waiting[at]),
+  })
+}
+
+// Returns the shares that buy a majority most cheaply from gardeners who expect `waiting`, and
+// leave the rest to the proposer. Returns none if there's too little water for that.
+pub fn outbid(cliff: Cliff, waiting: [Measures]) -> List<Measures>? {
+  require waiting.size == cliff.ledges.size - 1
+  claim if result is some(shares) { cliff.is_divided_by(shares) }
+
+  needed = cliff.majority() - cliff.ledges[0].votes
+  payments = coalition.cheapest(sellers(cliff, waiting), needed)
+    else panic("all of the votes make a majority")
+  kept = try Measures.of(cliff.water() - payments.sum())
+  [kept] + payments
+}
+
+// Returns the proposal that passes and leaves its proposer the most.
+pub fn best_shares(cliff: Cliff) -> List<Measures> {
+  claim cliff.is_divided_by(result)
+
+  waiting: List<Measures> = if cliff.is_last_ledge() { [] } else { best_shares(cliff.below()) }
+  outbid(cliff, waiting) else panic("a drop evaporates enough to outbid the next ledge")
+}
+
+// Returns what each gardener in reach expects from waiting. The proposer would be left above.
+pub fn expectations(cliff: Cliff) -> List<Measures> {
+  claim result.size == cliff.ledges.size
+
+  if cliff.is_last_ledge() { [0] } else { [0] + best_shares(cliff.below()) }
+}
