@@ -1,7 +1,7 @@
 // How computer gardeners think: backward from the last ledge, where one gardener takes all that's
 // left, to what each can expect from waiting, and so to the price of each vote.
 import ./cliff { Cliff, Measures }
-import ./coalition { Seller, votes_won }
+import ./coalition { Seller }
 
 // Says how a computer gardener votes on someone else's proposal.
 pub fn accepts(share: Measures, expected: Measures) -> Bool { share > expected }
@@ -14,7 +14,7 @@ pub fn price(expected: Measures) -> Measures {
 }
 
 // `waiting` has what each gardener below the proposer expects if the water falls.
-fn sellers(cliff: Cliff, waiting: [Measures]) -> List<Seller> {
+pub fn sellers(cliff: Cliff, waiting: [Measures]) -> List<Seller> {
   require waiting.size == cliff.ledges.size - 1
 
   List.filled_by(waiting.size, at => Seller {
@@ -39,6 +39,7 @@ pub fn outbid(cliff: Cliff, waiting: [Measures]) -> List<Measures>? {
 // Returns the proposal that passes and leaves its proposer the most.
 pub fn best_shares(cliff: Cliff) -> List<Measures> {
   claim cliff.is_divided_by(result)
+  claim outbid(cliff, expectations(cliff)[1..]) == result
 
   waiting: List<Measures> = if cliff.is_last_ledge() { [] } else { best_shares(cliff.below()) }
   outbid(cliff, waiting) else panic("a drop evaporates enough to outbid the next ledge")

@@ -1,5 +1,6 @@
 // One proposal and the vote on it.
 import ./cliff { Cliff, Measures }
+import ./coalition { votes_won }
 import ./reasoning
 
 // Each list has an item for each gardener in reach, so the proposer's is first.
@@ -40,20 +41,20 @@ pub fn Turn.new(cliff: Cliff, shares: [Measures], you_accept: Bool) -> Turn {
   Turn { cliff, shares, ayes }
 }
 
-// The votes of the first `count` gardeners in reach who are on this side.
-spec fn Turn.votes_on(self, side: Bool, count: Int) -> Int {
-  if count <= 0 or count > @ayes.size { return 0 }
-  last = if @ayes[count - 1] == side { @cliff.ledges[count - 1].votes } else { 0 }
-  @votes_on(side, count - 1) + last
+// The votes on this side, from `seat` down.
+spec fn Turn.votes_on(self, side: Bool, seat: Int) -> Int {
+  if seat < 0 or seat >= @ayes.size { return 0 }
+  here = if @ayes[seat] == side { @cliff.ledges[seat].votes } else { 0 }
+  here + @votes_on(side, seat + 1)
 }
 
 // Returns the votes for the proposal if `side` is true, and otherwise those against it.
 pub fn Turn.tally(self, side: Bool) -> Int {
-  claim result == @votes_on(side, @ayes.size)
+  claim result == @votes_on(side, 0)
 
   var total = 0
   for at, aye in @ayes {
-    invariant total == @votes_on(side, at)
+    invariant total + @votes_on(side, at) == @votes_on(side, 0)
 
     if aye == side { total += @cliff.ledges[at].votes }
   }
@@ -62,7 +63,45 @@ pub fn Turn.tally(self, side: Bool) -> Int {
 }
 
 pub fn Turn.is_passed(self) -> Bool {
-  claim result == (@votes_on(true, @ayes.size) > @votes_on(false, @ayes.size))
+  claim result == (2 * @votes_on(true, 0) > @cliff.total_votes())
 
+  proof everyone_votes(self, 0)
   @tally(true) > @tally(false)
+}
+
+proof fn everyone_votes(turn: Turn, seat: Int) {
+  require 0 <= seat <= turn.ayes.size
+  claim turn.votes_on(true, seat) + turn.votes_on(false, seat)
+    == turn.cliff.ledges[seat..].sum(ledge => ledge.votes)
+
+  if seat < turn.ayes.size { everyone_votes(turn, seat + 1) }
+}
+
+// The best shares pass, and no shares that pass leave their proposer more. That supposes that the
+// person, if they have a vote, uses it as a computer would.
+pub proof fn best_shares_are_best(turn: Turn, expected: [Measures], best: [Measures]) {
+  require expected == reasoning.expectations(turn.cliff), best == reasoning.best_shares(turn.cliff)
+  require expected.size == turn.ayes.size
+  require every at in 1..turn.ayes.size { turn.ayes[at] == (turn.shares[at] > expected[at]) }
+  claim if turn.shares == best { turn.is_passed() }
+  claim if turn.is_passed() { turn.shares[0] <= best[0] }
+
+  sellers = reasoning.sellers(turn.cliff, expected[1..])
+  needed = turn.cliff.majority() - turn.cliff.ledges[0].votes
+  ayes_are_bought(turn, sellers, 1)
+  if turn.is_passed() {
+    coalition.nothing_is_cheaper(sellers, needed, turn.shares[1..])
+  }
+}
+
+proof fn ayes_are_bought(turn: Turn, sellers: [coalition.Seller], seat: Int) {
+  require 1 <= seat <= turn.ayes.size, sellers.size == turn.ayes.size - 1
+  require every at in 1..turn.ayes.size {
+    sellers[at - 1].votes == turn.cliff.ledges[at].votes
+      and turn.ayes[at] == (turn.shares[at] >= sellers[at - 1].price)
+  }
+
+  claim turn.votes_on(true, seat) == votes_won(sellers[seat - 1..], turn.shares[seat..])
+
+  if seat < turn.ayes.size { ayes_are_bought(turn, sellers, seat + 1) }
 }
