@@ -40,6 +40,7 @@ pub fn outbid(cliff: Cliff, waiting: [Measures]) -> List<Measures>? {
 pub fn best_shares(cliff: Cliff) -> List<Measures> {
   claim cliff.is_divided_by(result)
   claim outbid(cliff, expectations(cliff)[1..]) == result
+  decreases cliff.ledges.size
 
   waiting: List<Measures> = if cliff.is_last_ledge() { [] } else { best_shares(cliff.below()) }
   outbid(cliff, waiting) else panic("a drop evaporates enough to outbid the next ledge")

@@ -1,0 +1,88 @@
+import ./helpers { Sketch, cliff_of }
+
+fn day_on(cliff: Cliff) -> Day { Day(cliff, reasoning.best_shares(cliff)) }
+
+test "a proposal that passes ends the day" {
+  var day = day_on(cliff_of([2, 2, 2], [30, 20, 10], seat: 0))
+  expect day.offer() is none
+  day.propose([20, 10, 0])
+  expect day.is_over() and day.turns.size == 1 and day.winnings() == 20
+}
+
+test "a rejected person is left above, and the others share less water without them" {
+  var day = day_on(cliff_of([2, 2, 2], [30, 20, 10], seat: 0))
+  day.propose([21, 9, 0])
+  expect day.is_over() and day.winnings() == 0
+  expect day.turns.map(turn => turn.shares) == [[21, 9, 0], [9, 11]]
+}
+
+test "a refusal can bring the water down to the person" {
+  var day = Day(cliff_of([2, 2, 2], [30, 20, 10], seat: 1), [22, 8, 0])
+  expect day.offer() == [22, 8, 0] and day.par() == 9
+  day.vote(false)
+  expect day.offer() is none and day.cliff().water() == 20
+  day.propose([9, 11])
+  expect day.winnings() == 9
+}
+
+test "a person who's outvoted gets what was offered" {
+  var day = Day(cliff_of([2, 2, 2], [30, 20, 10], seat: 2), [20, 10, 0])
+  day.vote(false)
+  expect day.winnings() == 0 and day.par() == 0
+}
+
+test "a person alone on the last ledge takes what's left" {
+  var day = day_on(cliff_of([2, 2], [20, 10], seat: 1))
+  day.vote(false)
+  expect day.is_over() and day.winnings() == 10
+}
+
+test "what gardeners expect from waiting is what they then get" (sketch: Sketch) {
+  cliff = sketch.cliff(seat: 0)
+  if cliff.is_last_ledge() { return }
+  var day = day_on(cliff)
+  day.propose([cliff.water()] + List.filled(cliff.ledges.size - 1, 0))
+  if day.turns.size > 1 {
+    expect day.turns.size == 2
+    expect [0] + day.turns[1].shares == reasoning.expectations(cliff)
+  }
+}
+
+// Returns every way to divide the water among this many gardeners.
+fn divisions(water: Measures, count: Int) -> List<List<Measures>> {
+  if count == 1 { return [[water]] }
+  var all = List<List<Measures>>()
+  for first in 0..=water {
+    for rest in divisions(water - first, count - 1) { all.push([Measures(first)] + rest) }
+  }
+
+  all
+}
+
+// Tries every move that the person has, to the end of the day.
+fn most_by_any_play(day: Day) -> Int {
+  if day.is_over() { return day.winnings() }
+  var most = 0
+  if day.offer() is none {
+    for shares in divisions(day.cliff().water(), day.cliff().ledges.size) {
+      var next = day
+      next.propose(shares)
+      most = max(most, most_by_any_play(next))
+    }
+  } else {
+    for accept in [true, false] {
+      var next = day
+      next.vote(accept)
+      most = max(most, most_by_any_play(next))
+    }
+  }
+
+  most
+}
+
+test "par is the most that any play wins" {
+  cliff = cliff_of([each(1, 3), each(1..=3), each(1..=3), 2], [22, 15, 9, 3], seat: each(0..4))
+  opening: List<Measures> = each([22, 0, 0, 0], [4, 6, 6, 6], [11, 10, 1, 0], [17, 0, 1, 4])
+  day = Day(cliff, opening)
+  expect day.par() == most_by_any_play(day)
+}
