@@ -1,0 +1,74 @@
+// Deals the cliffs of a week. Most random cliffs are dull, so it draws until one is worth playing.
+import random
+import ./cliff { Cliff, Gardener, Ledge, max_votes }
+import ./day { Day }
+import ./reasoning
+import ./turn { Turn }
+
+// `seat` is how many ledges the person stands below the top.
+pub table Weekday | title: Str  | gardeners: Int | seat: Int {
+  monday          | "Monday"    | 3              | 0
+  tuesday         | "Tuesday"   | 3              | 1
+  wednesday       | "Wednesday" | 4              | 0
+  thursday        | "Thursday"  | 4              | 2
+  friday          | "Friday"    | 5              | 0
+  saturday        | "Saturday"  | 5              | 1
+  sunday          | "Sunday"    | 6              | 0
+}
+
+// A person who has to judge an offer has at least this much to gain by waiting.
+const min_stake = 6
+
+// The same seed and weekday always give the same day.
+pub fn deal(seed: Int, weekday: Weekday) -> Day {
+  var rng = random.stream(seed, Int(weekday))
+
+  // Drawn just once, so that a mean offer is as likely as a generous one.
+  margin = rng.between(1, 3) * (if rng.chance(0.5) { 1 } else { -1 })
+  loop {
+    cliff = draw_cliff(edit rng, weekday)
+    if cliff.ledges.any(ledge => 2 * ledge.votes >= cliff.total_votes()) { continue }
+    day = if weekday.seat == 0 { day_to_propose(cliff) } else { day_to_vote(cliff, margin) }
+    if day is some(found) { return found }
+  }
+}
+
+fn draw_cliff(edit rng: random.Rng, weekday: Weekday) -> Cliff {
+  var gardeners = rng.sample(Gardener.all[1..], weekday.gardeners - 1).sorted_by(g => Int(g))
+  gardeners.insert(weekday.seat, :you)
+
+  var ledges = List<Ledge>()
+  for gardener in reverse gardeners {
+    water = if ledges.first() is some(below) {
+      below.water + rng.between(7, 14)
+    } else {
+      rng.between(8, 20)
+    }
+
+    ledges.insert(0, Ledge { gardener, votes: rng.between(1, max_votes), water })
+  }
+
+  Cliff { ledges }
+}
+
+// Returns none if a majority costs under a fifth of the water, since that takes little thought.
+fn day_to_propose(cliff: Cliff) -> Day? {
+  best = reasoning.best_shares(cliff)
+  if 5 * (cliff.water() - best[0]) < cliff.water() { return none }
+  Day(cliff, best)
+}
+
+// The opener guesses at the person's price, and so offers `margin` more than waiting is worth.
+// Returns none unless the person has something at stake, and their vote decides.
+fn day_to_vote(cliff: Cliff, margin: Int) -> Day? {
+  seat = try cliff.seat_of(:you)
+  var guessed = reasoning.expectations(cliff)
+  if guessed[seat] < min_stake { return none }
+  guessed[seat] += margin - 1
+  opening = try reasoning.outbid(cliff, guessed[1..])
+  if opening[seat] == 0 or opening[0] == 0 or Turn(cliff, opening, false).is_passed() {
+    return none
+  }
+
+  Day(cliff, opening)
+}

@@ -1,0 +1,36 @@
+test "a seed repeats its days" (seed: Int, weekday: Weekday) {
+  expect deal(seed, weekday).dawn == deal(seed, weekday).dawn
+}
+
+test "each day has the person in their seat, and nobody twice" (seed: Int, weekday: Weekday) {
+  day = deal(seed, weekday)
+  expect day.turns.is_empty()
+  expect day.dawn.seat_of(:you) == weekday.seat
+  expect Set.of(day.dawn.ledges.map(ledge => ledge.gardener)).size == weekday.gardeners
+}
+
+test "every day has water to win, and a way to lose it" (seed: Int, weekday: Weekday) {
+  day = deal(seed, weekday)
+  expect day.par() > 0
+  if day.offer() is some(offer) {
+    expect Turn(day.dawn, offer, true).is_passed()
+    expect not Turn(day.dawn, offer, false).is_passed()
+    expect 1 <= (offer[weekday.seat] - reasoning.expectations(day.dawn)[weekday.seat]).abs() <= 3
+  } else {
+    var greedy = copy day
+    greedy.propose([day.dawn.water()] + List.filled(weekday.gardeners - 1, 0))
+    expect greedy.winnings() == 0
+  }
+}
+
+test "always saying yes is wrong about half of the time" {
+  weekday = each(Weekday.tuesday, Weekday.thursday, Weekday.saturday)
+  var mistakes = 0
+  for seed in 0..100 {
+    var day = deal(seed, weekday)
+    day.vote(true)
+    if day.winnings() < day.par() { mistakes += 1 }
+  }
+
+  expect 35 <= mistakes <= 65
+}
