@@ -1,0 +1,103 @@
+// Reads the shares that the person proposes.
+import ./cliff { Cliff, Gardener, Measures }
+
+pub type Mistake =
+  | not_shares
+  | not_whole
+  | over_the_water
+  | out_of_reach(Gardener)
+  | named_twice(Gardener)
+  | wrong_count
+  | wrong_total(Int)
+
+// Takes "aster 5 briar 3" or "a5 b3", which leave the rest to the proposer, or a number for each
+// gardener in reach, as in "22 5 3", or "keep". The line is in lower case.
+pub fn read_shares(line: Str, cliff: Cliff) -> List<Measures> {
+  claim if succeeds { cliff.is_divided_by(result) }
+
+  words = words_of(line)
+  shares = if line == "keep" {
+    named_shares([], cliff)
+  } else if words.all(word => not is_name(word)) {
+    listed_shares(words, cliff)
+  } else {
+    named_shares(words, cliff)
+  }
+
+  total = shares.sum(share => Int(share))
+  if total != cliff.water() { fail Mistake.wrong_total(total) }
+  shares
+}
+
+const separators = ascii_set(" \t,=:")
+const letters = ascii_set_where(c => c is 'a'..='z')
+
+fn is_name(word: Str) -> Bool { word.skip(0, letters) > 0 }
+
+// Splits at separators, and between a name and a number that's joined to it.
+fn words_of(line: Str) -> List<Str> {
+  var words = List<Str>()
+  for part in line.split_in(separators) {
+    name_end = part.skip(0, letters)
+    if name_end > 0 { words.push(part[..name_end]) }
+    if name_end < part.size { words.push(part[name_end..]) }
+  }
+
+  words
+}
+
+fn listed_shares(words: [Str], cliff: Cliff) -> List<Measures> {
+  if not words.any(word => word.bytes.any(byte => byte.is_digit())) { fail Mistake.not_shares }
+  shares = words.map(word => measures(word))
+  if shares.size != cliff.ledges.size { fail Mistake.wrong_count }
+  shares
+}
+
+fn named_shares(words: [Str], cliff: Cliff) -> List<Measures> {
+  claim if succeeds { result.size == cliff.ledges.size }
+
+  var shares: List<Measures> = List.filled(cliff.ledges.size, 0), named = List<Gardener>()
+  for pair in words.chunks(2) {
+    [name, number] = pair else fail Mistake.not_shares
+    gardener = gardener_named(name) else fail Mistake.not_shares
+    if is_name(number) { fail Mistake.not_shares }
+    seat = cliff.seat_of(gardener) else fail Mistake.out_of_reach(gardener)
+    if named.has(gardener) { fail Mistake.named_twice(gardener) }
+    named.push(gardener)
+    shares[seat] = measures(number)
+  }
+
+  if not named.has(cliff.proposer()) {
+    given = shares.sum(share => Int(share))
+    shares[0] = Measures.of(cliff.water() - given) else fail Mistake.wrong_total(given)
+  }
+
+  shares
+}
+
+// No two gardeners have the same initial, so any start of a name will do.
+fn gardener_named(word: Str) -> Gardener? {
+  if word == "me" { return :you }
+  Gardener.all.first_where(gardener => gardener.name.starts_with(word))
+}
+
+fn measures(word: Str) -> Measures {
+  if not word.bytes.all(byte => byte.is_digit()) { fail Mistake.not_whole }
+  number = word.to_int() else fail Mistake.over_the_water
+  Measures.of(number) else fail Mistake.over_the_water
+}
+
+// Says what was wrong. It never repeats the line, which could hold anything.
+pub fn Mistake.advice(self, cliff: Cliff) -> Text {
+  match self {
+    :not_shares => "I can't read that as shares. Give each name a number, or type rules."
+    :not_whole => "Shares are whole measures, such as 0, 1 or 12."
+    :over_the_water => "There are only {cliff.water()} measures to share."
+    :out_of_reach(gardener) => "{gardener.title} isn't in reach of this water."
+    :named_twice(gardener) => "That gives two shares to one gardener: {gardener.title}."
+    :wrong_count =>
+      "Without names, give {cliff.ledges.size} numbers: yours, and then one for each ledge below."
+    :wrong_total(total) =>
+      "That adds up to {total}, but there are {cliff.water()} measures to share."
+  }
+}

@@ -1,0 +1,61 @@
+import ./helpers { Sketch, cliff_of }
+
+// Aster was left above. In reach are you, Clover and Dill, with 30 measures.
+fn read(line: Str) -> List<Measures> {
+  read_shares(line, cliff_of([1, 2, 2, 2], [40, 30, 20, 10], seat: 1).below())
+}
+
+test "the proposer keeps what they don't give away" {
+  line = each("clover 5 dill 3", "dill 3, clover 5", "c5 d3", "clo=5 d: 3", "c 05\td 3")
+  expect read(line) == [22, 5, 3]
+  expect read("dill 30") == [0, 0, 30]
+  expect read("keep") == [30, 0, 0]
+}
+
+test "shares that include the proposer's have to add up exactly" {
+  expect read(each("22 5 3", "you 22 c 5 d 3", "c5 me22 d3")) == [22, 5, 3]
+  expect read(each("21 5 3", "you 21 clover 8")) fails Mistake.wrong_total(29)
+  expect read(each("23 5 3", "clover 30 dill 1")) fails Mistake.wrong_total(31)
+}
+
+test "shares are whole, and never negative" {
+  expect read(
+    each("clover 2.5", "clover -1", "c-1", "31 -1 0", "clover 1/2", "c 1e1", "c +1")
+  ) fails Mistake.not_whole
+  expect read(each("clover 100", "clover 99999999999999999999")) fails Mistake.over_the_water
+}
+
+test "only gardeners in reach get a share, and just one" {
+  expect read("aster 1") fails Mistake.out_of_reach(:aster)
+  expect read("fern 0") fails Mistake.out_of_reach(:fern)
+  expect read("clover 1 c 2") fails Mistake.named_twice(:clover)
+  expect read(each("30", "15 15", "0 30 0 0")) fails Mistake.wrong_count
+}
+
+test "other lines aren't shares" {
+  expect read(
+    each("", ",", "!", "clover", "clover dill", "5 clover", "zed 5", "clovers 5", "é")
+  ) fails Mistake.not_shares
+}
+
+test "any division can be typed, with names or without" (sketch: Sketch, gifts: [Measures; 6]) {
+  cliff = sketch.cliff(seat: 0)
+  var shares: List<Measures> = [cliff.water()], named = "keep"
+  for seat in 1..cliff.ledges.size {
+    gift = gifts[seat] % (shares[0] + 1)
+    shares[0] -= gift
+    shares.push(gift)
+    named = "{cliff.ledges[seat].gardener.name} {gift} {named.trim_suffix("keep")}"
+  }
+
+  expect read_shares(named, cliff) == shares
+  expect read_shares(shares.map(share => "{share}").join(" "), cliff) == shares
+}
+
+test "any line is read or explained" (line: Text, sketch: Sketch) {
+  cliff = sketch.cliff(seat: 0)
+  _ = read_shares(line, cliff) catch mistake {
+    expect mistake.advice(cliff).ends_with(".")
+    return
+  }
+}
