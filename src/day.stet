@@ -46,7 +46,8 @@ pub fn Day.offer(self) -> List<Measures>? {
 }
 
 pub fn Day.propose(edit self, shares: [Measures]) {
-  require not @is_over(), @offer() is none, @cliff().is_divided_by(shares)
+  require not @is_over(), @offer() is none
+  proved require @cliff().is_divided_by(shares)
   claim @turns.size > (old @turns).size and @turns[(old @turns).size].shares == shares
 
   @turns.push(Turn(@cliff(), shares, true))

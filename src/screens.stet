@@ -3,6 +3,36 @@ import ./cliff { Cliff, Measures }
 import ./turn { Turn }
 import ./wording { columns, does, listed, measures, votes, whom, whose }
 
+pub const welcome = """
+  SHARING THE VANISHING WATERFALL
+
+  The gardener at the water proposes how to share it. If most of the votes in
+  reach agree, it's shared. If not, it falls a ledge and shrinks, and the
+  proposer is left above with nothing. The others only vote for more than
+  they'd get by waiting. Win all the water you can. Type rules for the rest.
+  """
+
+pub const rules = """
+  The gardener on the water's ledge proposes shares, in whole measures that add
+  up to all of the water. They and everyone below them vote. It takes more than
+  half of those votes to pass. Otherwise the water falls one ledge and shrinks,
+  and the proposer is left above, with no vote and no share.
+
+  The other gardeners reason backward. The last would take all that's left. So
+  the one above knows its price, buys the cheapest majority and keeps the rest,
+  and so on up the cliff. Between equally cheap majorities, a proposer favors
+  the nearer gardener. A gardener accepts more than it expects from waiting, and
+  refuses the same or less, so even one who expects nothing costs 1 measure.
+  On the top ledge a gardener only guesses at your price. It may be wrong.
+
+    aster 5 fern 3   give these shares and keep the rest (a5 f3 works too)
+    22 5 0 3         give every share, from yours down
+    keep             propose to keep it all
+    yes, no          vote on someone else's shares
+    cliff            see the cliff again
+    quit             stop playing
+  """
+
 const measures_per_ripple = 3
 
 // Draws the whole cliff, with the water `falls` ledges below the top.

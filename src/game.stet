@@ -1,0 +1,100 @@
+// A week at the waterfall, as a conversation: a line comes in, and lines go out.
+import ./cliff { Measures }
+import ./day { Day }
+import ./deal { Weekday, deal }
+import ./screens
+import ./shares { read_shares }
+import ./wording { measures }
+
+pub type Game { seed: Int, weekday: Weekday, day: Day, has_quit: Bool = false }
+
+// A line that the game can't use.
+pub data Refusal { advice: Text }
+
+pub fn Game.new(seed: Int, weekday: Weekday) -> Game {
+  Game { seed, weekday, day: deal(seed, weekday) }
+}
+
+pub fn Game.is_over(self) -> Bool { @has_quit or (@day.is_over() and @tomorrow() is none) }
+
+fn Game.tomorrow(self) -> Weekday? { Weekday.all.get(Int(@weekday) + 1) }
+
+pub fn Game.greeting(self) -> List<Text> {
+  screens.welcome.lines().map(line => "{line}") + @morning()
+}
+
+// Asks for the next line.
+pub fn Game.prompt(self) -> Text {
+  if @day.is_over() { return "> Press Enter for the next day, or type quit." }
+  cliff = @day.cliff()
+  if @day.offer() is not none { return "> Do you accept? Type yes or no." }
+  example = "{cliff.ledges[cliff.ledges.size - 1].gardener.name} 5"
+  "> Share out {measures(cliff.water())}, as in \"{example}\". You keep the rest."
+}
+
+// Acts on a line, and returns the reply.
+pub fn Game.hear(edit self, line: [u8]) -> List<Text> {
+  require not @is_over()
+  claim if fails { identical(self, old self) }
+
+  text = line.utf8() else fail Refusal { advice: "That line isn't text that I can read." }
+  request = text.trim().lower_ascii()
+  match request {
+    "quit" | "q" | "exit" => {
+      @has_quit = true
+      []
+    }
+    "rules" | "help" | "?" => screens.rules.lines().map(rule => "{rule}")
+    else => if @day.is_over() { @rest(request) } else { @play(request) }
+  }
+}
+
+fn Game.rest(edit self, request: Str) -> List<Text> {
+  if request is not "" | "next" { fail Refusal { advice: "Today's water has been shared." } }
+  @weekday = @tomorrow() else panic("the game ends with the last day")
+  @day = deal(@seed, @weekday)
+  @morning()
+}
+
+fn Game.play(edit self, request: Str) -> List<Text> {
+  if request == "cliff" { return @scene() }
+  seen = @day.turns.size
+  is_vote = @day.offer() is not none
+  if is_vote { @day.vote(read_vote(request)) } else { @day.propose(@read_proposal(request)) }
+
+  var lines = List<Text>()
+  for at in seen..@day.turns.size {
+    turn = @day.turns[at]
+
+    // An offer was shown before the person voted on it.
+    if at > seen or not is_vote { lines += ["", screens.proposal(turn.cliff, turn.shares)] }
+    lines += screens.outcome(turn)
+  }
+
+  lines + [""] + if @day.is_over() { @evening() } else { @scene() }
+}
+
+fn read_vote(request: Str) -> Bool {
+  match request {
+    "yes" | "y" | "accept" => true
+    "no" | "n" | "reject" => false
+    else => fail Refusal { advice: "That isn't a vote. If you're stuck, type rules." }
+  }
+}
+
+fn Game.read_proposal(self, request: Str) -> List<Measures> {
+  cliff = @day.cliff()
+  read_shares(request, cliff) catch mistake { fail Refusal { advice: mistake.advice(cliff) } }
+}
+
+fn Game.morning(self) -> List<Text> { ["", "=== {@weekday.title} ==="] + @scene() }
+
+// Shows what the person has to decide on.
+fn Game.scene(self) -> List<Text> {
+  cliff = @day.cliff()
+  var lines = screens.picture(@day.dawn, @day.turns.size) + ["", screens.majority(cliff)]
+  if @day.offer() is some(offer) { lines.push(screens.proposal(cliff, offer)) }
+  lines
+}
+
+fn Game.evening(self) -> List<Text> { ["You carry home {measures(@day.winnings())}."] }

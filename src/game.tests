@@ -1,0 +1,69 @@
+// With seed 7, Monday has you, Dill and Elder, and Tuesday has Clover, you and Dill.
+
+test "the person is told what became of their proposal" {
+  var game = Game(7, :monday)
+  expect game.prompt() == "> Share out 39 measures, as in \"elder 5\". You keep the rest."
+  expect game.hear("  Dill 10 ")[..5] == [
+    "",
+    "You propose: you 29, Dill 10, Elder 0.",
+    "  For:     you (3) and Dill (4)",
+    "  Against: Elder (6)",
+    "Passed, by 7 votes to 6.",
+  ]
+}
+
+test "a person who's left above watches the others share" {
+  var game = Game(7, :monday)
+  reply = game.hear("dill 9")
+  expect reply.has("Dill proposes: Dill 9, Elder 21.")
+  expect reply.has("Passed, by 10 votes to 0.")
+  expect game.day.winnings() == 0
+}
+
+test "refusing an offer can make the person the proposer" {
+  var game = Game(7, :tuesday)
+  expect game.greeting().last() == "Clover proposes: Clover 29, you 7, Dill 0."
+  expect game.hear("NO").has("The water falls to your ledge, and shrinks to 26 measures.")
+  expect game.hear("clover 1") fails Refusal { advice: "Clover isn't in reach of this water." }
+  _ = game.hear("dill 16")
+  expect game.day.winnings() == 10
+}
+
+test "the next day waits until the person is ready, and Sunday is the last" {
+  var game = Game(7, :saturday)
+  _ = game.hear("yes")
+  expect game.hear("yes") fails Refusal { advice: "Today's water has been shared." }
+  expect game.hear("").has("=== Sunday ===")
+  _ = game.hear("keep")
+  expect game.is_over()
+}
+
+test "a line that isn't text is refused" {
+  var game = Game(7, :monday)
+  expect game.hear([0xff]) fails Refusal { advice: "That line isn't text that I can read." }
+}
+
+type Line = word(Word) | gift(cliff.Gardener, Measures) | noise(List<u8>)
+type Word = yes | no | keep | next | cliff | rules
+
+test "whatever is typed, the replies are whole lines that fit a terminal" (
+  seed: Int,
+  weekday: Weekday,
+  lines: List<Line>,
+) {
+  var game = Game(seed, weekday)
+  var shown = game.greeting()
+  for line in lines {
+    if game.is_over() { break }
+    shown.push(game.prompt())
+    typed = match line {
+      :word(word) => concat([word.name])
+      :gift(gardener, share) => concat(["{gardener.name} {share}"])
+      :noise(bytes) => bytes
+    }
+
+    shown += game.hear(typed) catch refusal { [refusal.advice] }
+  }
+
+  for line in shown { expect line.size < 80 and not line.has('\n') }
+}
