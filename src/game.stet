@@ -2,6 +2,7 @@
 import ./cliff { Measures }
 import ./day { Day }
 import ./deal { Weekday, deal }
+import ./review { review }
 import ./screens
 import ./shares { read_shares }
 import ./wording { measures }
@@ -97,4 +98,14 @@ fn Game.scene(self) -> List<Text> {
   lines
 }
 
-fn Game.evening(self) -> List<Text> { ["You carry home {measures(@day.winnings())}."] }
+// Reviews each vote that the person was in reach of. In the others, computers paid exact prices.
+fn Game.evening(self) -> List<Text> {
+  var lines: List<Text> = ["--- Review ---"]
+  for turn in @day.turns {
+    if turn.cliff.seat_of(:you) is not none and not turn.cliff.is_last_ledge() {
+      lines += review(turn) + [""]
+    }
+  }
+
+  lines + ["You carry home {measures(@day.winnings())}."]
+}

@@ -25,7 +25,9 @@ test "refusing an offer can make the person the proposer" {
   expect game.greeting().last() == "Clover proposes: Clover 29, you 7, Dill 0."
   expect game.hear("NO").has("The water falls to your ledge, and shrinks to 26 measures.")
   expect game.hear("clover 1") fails Refusal { advice: "Clover isn't in reach of this water." }
-  _ = game.hear("dill 16")
+  reply = game.hear("dill 16")
+  expect reply.has("You were right to refuse 7, since waiting was worth 10.")
+  expect reply.has("No majority was cheaper.")
   expect game.day.winnings() == 10
 }
 

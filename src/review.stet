@@ -1,0 +1,125 @@
+// Looks back on a proposal: what each vote really cost, and who could have been won more cheaply.
+import ./cliff { Gardener, Measures }
+import ./reasoning { accepts, best_shares, expectations, price }
+import ./turn { Turn }
+import ./wording { columns, listed, votes, whom }
+
+pub fn review(turn: Turn) -> List<Text> {
+  cheapest = cheapest_deal(turn)
+  [heading(turn)]
+    + price_table(turn, cheapest)
+    + verdict_on_shares(turn, cheapest)
+    + verdict_on_vote(turn)
+}
+
+// Returns the shares that the proposal is held against. Several majorities may be equally cheap,
+// and if the proposer found one, that's the one.
+fn cheapest_deal(turn: Turn) -> List<Measures> {
+  claim turn.cliff.is_divided_by(result) and result[0] == best_shares(turn.cliff)[0]
+  claim result == best_shares(turn.cliff) or (result == turn.shares and turn.is_passed())
+
+  best = best_shares(turn.cliff)
+  if turn.is_passed() and turn.shares[0] == best[0] and not sold_short(turn) {
+    turn.shares
+  } else {
+    best
+  }
+}
+
+// Says whether anyone voted for less than their price, as only the person can.
+fn sold_short(turn: Turn) -> Bool {
+  expected = expectations(turn.cliff)
+  for seat in 1..turn.shares.size {
+    if turn.ayes[seat] and not accepts(turn.shares[seat], expected[seat]) { return true }
+  }
+
+  false
+}
+
+fn heading(turn: Turn) -> Text {
+  needed = turn.cliff.majority() - turn.cliff.ledges[0].votes
+  need = if needed > 0 { votes(needed) } else { "no votes" }
+  "{turn.cliff.proposer().title} needed {need} from below."
+}
+
+fn price_table(turn: Turn, cheapest: [Measures]) -> List<Text> {
+  expected = expectations(turn.cliff)
+  var rows: List<List<Text>> = [["", "votes", "by waiting", "price", "offered", "cheapest deal"]]
+  for seat in 1..turn.shares.size {
+    ledge = turn.cliff.ledges[seat]
+    figures: List<Int> = [
+      ledge.votes,
+      expected[seat],
+      price(expected[seat]),
+      turn.shares[seat],
+      cheapest[seat],
+    ]
+    rows.push([ledge.gardener.title] + figures.map(figure => "{figure}"))
+  }
+
+  columns(rows)
+}
+
+fn verdict_on_shares(turn: Turn, cheapest: [Measures]) -> List<Text> {
+  if cheapest == turn.shares { return ["No majority was cheaper."] }
+
+  expected = expectations(turn.cliff)
+  var lines = List<Text>(), bought = List<Text>()
+  for seat in 1..turn.shares.size {
+    gardener = turn.cliff.ledges[seat].gardener
+    is_needed = cheapest[seat] > 0
+    if is_needed { bought.push(whom(gardener)) }
+    if remark(gardener, turn.shares[seat], price(expected[seat]), is_needed) is some(line) {
+      lines.push(line)
+    }
+  }
+
+  proposer = turn.cliff.proposer()
+  if bought.is_empty() {
+    return lines + ["{proposer.title} could have kept all {cheapest[0]}."]
+  }
+
+  lines + [
+    "The cheapest majority was with {listed(bought)}.",
+    "It costs {turn.cliff.water() - cheapest[0]}, and leaves {whom(proposer)} {cheapest[0]}.",
+  ]
+}
+
+// `is_needed` says whether the gardener is in the cheapest majority.
+fn remark(gardener: Gardener, offered: Measures, asked: Measures, is_needed: Bool) -> Text? {
+  name = gardener.title
+  if offered > asked and is_needed {
+    "{name} could have been won over for {asked}, which is {offered - asked} less."
+  } else if offered >= asked and not is_needed {
+    "The cheapest majority does without {whom(gardener)}, who cost {offered}."
+  } else if 0 < offered < asked {
+    "{offered} was too little for {whom(gardener)}, at a price of {asked}."
+  } else if offered == 0 and is_needed {
+    "{name} could have been won over for {asked}, but got no offer."
+  } else {
+    none
+  }
+}
+
+// Judges the person's vote, if they had one.
+fn verdict_on_vote(turn: Turn) -> List<Text> {
+  seat = turn.cliff.seat_of(:you) else return []
+  if seat == 0 { return [] }
+  accepted = turn.ayes[seat]
+  if Turn(turn.cliff, turn.shares, not accepted).is_passed() == turn.is_passed() {
+    return ["Your vote couldn't change the result."]
+  }
+
+  offered = turn.shares[seat]
+  waiting = expectations(turn.cliff)[seat]
+  choice = if accepted { "accept" } else { "refuse" }
+  judgment = if offered == waiting {
+    "You were free to {choice}"
+  } else if accepted == (offered > waiting) {
+    "You were right to {choice}"
+  } else {
+    "It was a mistake to {choice}"
+  }
+
+  ["{judgment} {offered}, since waiting was worth {waiting}."]
+}

@@ -1,0 +1,85 @@
+import ./helpers { cliff_of }
+
+// You need 7 more votes. Briar expects 24, Clover 11 and Dill nothing.
+fn proposed(shares: [Measures]) -> List<Text> {
+  review(Turn(cliff_of([2, 4, 4, 6], [46, 35, 22, 11], seat: 0), shares, true))
+}
+
+test "it names who was overpaid, who wasn't needed and who was overlooked" {
+  expect proposed([17, 25, 0, 4]).join("\n") == """
+    You needed 7 votes from below.
+              votes  by waiting  price  offered  cheapest deal
+      Briar       4          24     25       25              0
+      Clover      4          11     12        0             12
+      Dill        6           0      1        4              1
+    The cheapest majority does without Briar, who cost 25.
+    Clover could have been won over for 12, but got no offer.
+    Dill could have been won over for 1, which is 3 less.
+    The cheapest majority was with Clover and Dill.
+    It costs 13, and leaves you 33.
+    """
+}
+
+test "it says why a proposal failed" {
+  expect proposed([34, 0, 11, 1])[5] == "11 was too little for Clover, at a price of 12."
+}
+
+test "the cheapest deal draws no complaint" {
+  expect proposed([33, 0, 12, 1])[5..] == ["No majority was cheaper."]
+}
+
+test "either of two equally cheap majorities is the cheapest" {
+  tied = cliff_of([6, 4, 1, 1], [40, 30, 20, 10], seat: 0)
+  shares: List<Measures> = each([39, 0, 1, 0], [39, 0, 0, 1])
+  expect review(Turn(tied, shares, true)).last() == "No majority was cheaper."
+}
+
+test "a proposer with a majority of their own needs nobody" {
+  lines = review(Turn(cliff_of([3, 2], [24, 12], seat: 0), [11, 13], true))
+  expect lines[0] == "You needed no votes from below."
+  expect lines[3..]
+    == ["The cheapest majority does without Briar, who cost 13.", "You could have kept all 24."]
+}
+
+// Waiting is worth 9 to you, and 11 to Clover.
+fn voted(shares: [Measures], accept: Bool) -> List<Text> {
+  review(Turn(cliff_of([2, 2, 2], [30, 20, 10], seat: 1), shares, accept))
+}
+
+test "the person's vote is held against what waiting was worth" {
+  expect voted([18, 12, 0], true).last()
+    == "You were right to accept 12, since waiting was worth 9."
+  expect voted([22, 8, 0], false).last() == "You were right to refuse 8, since waiting was worth 9."
+  expect voted([22, 8, 0], true).last()
+    == "It was a mistake to accept 8, since waiting was worth 9."
+  expect voted([20, 10, 0], false).last()
+    == "It was a mistake to refuse 10, since waiting was worth 9."
+  expect voted([21, 9, 0], true).last() == "You were free to accept 9, since waiting was worth 9."
+  expect voted([18, 0, 12], each(true, false)).last() == "Your vote couldn't change the result."
+}
+
+test "a computer's guess is reviewed too" {
+  expect voted([18, 12, 0], true).has("You could have been won over for 10, which is 2 less.")
+}
+
+test "a deal that passed only by the person's mistake isn't called the cheapest" {
+  expect not voted([20, 8, 2], true).has("No majority was cheaper.")
+}
+
+test "of every division, just the best that pass draw no complaint" {
+  cliff = cliff_of([each(1..=3), each(1..=3), each(1..=3)], [16, 9, 3], seat: 0)
+  var turns = List<Turn>()
+  for kept in 0..=16 {
+    for second in 0..=16 - kept {
+      turns.push(Turn(cliff, [kept, second, 16 - kept - second], true))
+    }
+  }
+
+  most = turns.filter(turn => turn.is_passed()).map(turn => turn.shares[0]).max()
+  for turn in turns {
+    is_best = turn.is_passed() and turn.shares[0] == most
+    expect review(turn).has("No majority was cheaper.") == is_best
+    advised = Turn(cliff, cheapest_deal(turn), true)
+    expect advised.is_passed() and advised.shares[0] == most
+  }
+}
