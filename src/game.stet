@@ -7,7 +7,13 @@ import ./screens
 import ./shares { read_shares }
 import ./wording { measures }
 
-pub type Game { seed: Int, weekday: Weekday, day: Day, has_quit: Bool = false }
+pub type Game {
+  seed: Int,
+  weekday: Weekday,
+  day: Day,
+  hints: Size = 0,  // how many steps of today's reasoning have been shown
+  has_quit: Bool = false,
+}
 
 // A line that the game can't use.
 pub data Refusal { advice: Text }
@@ -54,11 +60,13 @@ fn Game.rest(edit self, request: Str) -> List<Text> {
   if request is not "" | "next" { fail Refusal { advice: "Today's water has been shared." } }
   @weekday = @tomorrow() else panic("the game ends with the last day")
   @day = deal(@seed, @weekday)
+  @hints = 0
   @morning()
 }
 
 fn Game.play(edit self, request: Str) -> List<Text> {
   if request == "cliff" { return @scene() }
+  if request == "hint" { return @hint() }
   seen = @day.turns.size
   is_vote = @day.offer() is not none
   if is_vote { @day.vote(read_vote(request)) } else { @day.propose(@read_proposal(request)) }
@@ -73,6 +81,22 @@ fn Game.play(edit self, request: Str) -> List<Text> {
   }
 
   lines + [""] + if @day.is_over() { @evening() } else { @scene() }
+}
+
+// Shows one more step each time, but leaves the step for the water's own ledge to the person.
+fn Game.hint(edit self) -> List<Text> {
+  cliff = @day.cliff()
+  ledges_below = cliff.ledges.size - 1
+  if @hints < ledges_below { @hints += 1 }
+  nudge = if @hints < ledges_below {
+    "Carry on from there, or type hint for the next step."
+  } else if @day.offer() is none {
+    "The bottom row is what each expects from waiting. A vote costs 1 more."
+  } else {
+    "The bottom row is what each can expect if the water falls."
+  }
+
+  screens.forecast(cliff, min(@hints, ledges_below)) + [nudge]
 }
 
 fn read_vote(request: Str) -> Bool {
@@ -100,7 +124,7 @@ fn Game.scene(self) -> List<Text> {
 
 // Reviews each vote that the person was in reach of. In the others, computers paid exact prices.
 fn Game.evening(self) -> List<Text> {
-  var lines: List<Text> = ["--- Review ---"]
+  var lines = ["--- Review ---"] + screens.forecast(@day.dawn, @day.dawn.ledges.size) + [""]
   for turn in @day.turns {
     if turn.cliff.seat_of(:you) is not none and not turn.cliff.is_last_ledge() {
       lines += review(turn) + [""]

@@ -40,13 +40,36 @@ test "the next day waits until the person is ready, and Sunday is the last" {
   expect game.is_over()
 }
 
+test "each hint adds a step, and none gives the answer away" {
+  var game = Game(7, :monday)
+  expect game.hear("hint")[2..] == [
+    "  Elder             20    -     -     20",
+    "Carry on from there, or type hint for the next step.",
+  ]
+  second = game.hear("hint")
+  expect second[3] == "  Dill              30    -     9     21"
+  expect game.hear("hint") == second
+  expect game.hear("keep").has("  You               39   29    10      0")
+  _ = game.hear("")
+  expect game.hear("hint").size == 4
+}
+
+test "hints from higher up don't give away a lower ledge's answer" {
+  var game = Game(7, :tuesday)
+  for line in ["hint", "hint", "no"] { _ = game.hear(line) }
+  expect game.hear("hint")[2..] == [
+    "  Dill              15    -    15",
+    "The bottom row is what each expects from waiting. A vote costs 1 more.",
+  ]
+}
+
 test "a line that isn't text is refused" {
   var game = Game(7, :monday)
   expect game.hear([0xff]) fails Refusal { advice: "That line isn't text that I can read." }
 }
 
 type Line = word(Word) | gift(cliff.Gardener, Measures) | noise(List<u8>)
-type Word = yes | no | keep | next | cliff | rules
+type Word = yes | no | keep | next | hint | cliff | rules
 
 test "whatever is typed, the replies are whole lines that fit a terminal" (
   seed: Int,

@@ -1,5 +1,6 @@
 // What the person sees while a day is played. Each function returns whole lines.
 import ./cliff { Cliff, Measures }
+import ./reasoning
 import ./turn { Turn }
 import ./wording { columns, does, listed, measures, votes, whom, whose }
 
@@ -29,6 +30,7 @@ pub const rules = """
     22 5 0 3         give every share, from yours down
     keep             propose to keep it all
     yes, no          vote on someone else's shares
+    hint             see one more step of the backward reasoning
     cliff            see the cliff again
     quit             stop playing
   """
@@ -57,6 +59,22 @@ pub fn picture(dawn: Cliff, falls: Size) -> List<Text> {
   var lines = columns(rows)
   for at, edit line in lines { line += art[at] }
   lines
+}
+
+// Shows the first `steps` of the backward reasoning: the best shares on each ledge, from the last.
+pub fn forecast(cliff: Cliff, steps: Size) -> List<Text> {
+  require steps <= cliff.ledges.size
+
+  names: List<Text> = cliff.ledges.map(ledge => "{ledge.gardener.title}")
+  var rows: List<List<Text>> = [["If it reaches", "water"] + names]
+  for at in reverse cliff.ledges.size - steps..cliff.ledges.size {
+    in_reach = Cliff { ledges: copy cliff.ledges[at..] }
+    left_above: List<Text> = List.filled(at, "-")
+    shares = reasoning.best_shares(in_reach).map(share => "{share}")
+    rows.push([names[at], "{in_reach.water()}"] + left_above + shares)
+  }
+
+  ["Working backward, each proposer's best shares are:"] + columns(rows)
 }
 
 pub fn majority(cliff: Cliff) -> Text {

@@ -13,6 +13,18 @@ test "any cliff fits a terminal" (sketch: Sketch) {
   expect picture(sketch.cliff(), 0).all(line => line.size < 80)
 }
 
+test "the forecast starts at the last ledge, and stops where it's told to" {
+  cliff = cliff_of([2, 4, 4, 6], [46, 35, 22, 11], seat: 0)
+  expect forecast(cliff, 3).join("\n") == """
+    Working backward, each proposer's best shares are:
+      If it reaches  water  You  Briar  Clover  Dill
+      Dill              11    -      -       -    11
+      Clover            22    -      -      10    12
+      Briar             35    -     24      11     0
+    """
+  expect forecast(cliff, 4).last() == "  You               46   33      0      12     1"
+}
+
 test "a rejection says where the water goes" {
   turn = Turn(cliff_of([3, 2, 4], [38, 27, 15], seat: 0), [38, 0, 0], true)
   expect majority(turn.cliff) == "It takes 5 of the 9 votes in reach to pass."
