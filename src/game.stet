@@ -2,6 +2,7 @@
 import ./cliff { Measures }
 import ./day { Day }
 import ./deal { Weekday, deal }
+import ./harvest { Harvest, ledger }
 import ./review { review }
 import ./screens
 import ./shares { read_shares }
@@ -12,6 +13,7 @@ pub type Game {
   weekday: Weekday,
   day: Day,
   hints: Size = 0,  // how many steps of today's reasoning have been shown
+  harvests: List<Harvest> = [],
   has_quit: Bool = false,
 }
 
@@ -28,6 +30,10 @@ fn Game.tomorrow(self) -> Weekday? { Weekday.all.get(Int(@weekday) + 1) }
 
 pub fn Game.greeting(self) -> List<Text> {
   screens.welcome.lines().map(line => "{line}") + @morning()
+}
+
+pub fn Game.farewell(self) -> List<Text> {
+  ledger(@harvests) + ["To play these cliffs again, start with --seed {@seed}."]
 }
 
 // Asks for the next line.
@@ -122,8 +128,9 @@ fn Game.scene(self) -> List<Text> {
   lines
 }
 
-// Reviews each vote that the person was in reach of. In the others, computers paid exact prices.
-fn Game.evening(self) -> List<Text> {
+// Records the day's harvest, and reviews each vote that the person was in reach of. In the others,
+// computers paid exact prices.
+fn Game.evening(edit self) -> List<Text> {
   var lines = ["--- Review ---"] + screens.forecast(@day.dawn, @day.dawn.ledges.size) + [""]
   for turn in @day.turns {
     if turn.cliff.seat_of(:you) is not none and not turn.cliff.is_last_ledge() {
@@ -131,5 +138,7 @@ fn Game.evening(self) -> List<Text> {
     }
   }
 
-  lines + ["You carry home {measures(@day.winnings())}."]
+  harvest = Harvest { weekday: @weekday, won: @day.winnings(), par: @day.par(), hints: @hints }
+  @harvests.push(harvest)
+  lines + [harvest.sentence()]
 }

@@ -1,3 +1,5 @@
+import ./reasoning
+
 // With seed 7, Monday has you, Dill and Elder, and Tuesday has Clover, you and Dill.
 
 test "the person is told what became of their proposal" {
@@ -68,6 +70,23 @@ test "a line that isn't text is refused" {
   expect game.hear([0xff]) fails Refusal { advice: "That line isn't text that I can read." }
 }
 
+// Returns the move that the backward reasoning recommends.
+fn best_move(day: Day) -> Text {
+  if day.is_over() { return "" }
+  cliff = day.cliff()
+  offer = day.offer() else return reasoning.best_shares(cliff).map(share => "{share}").join(" ")
+  seat = cliff.seat_of(:you) else panic("the person is in reach")
+  if offer[seat] > reasoning.expectations(cliff)[seat] { "yes" } else { "no" }
+}
+
+test "every week can be played to a full bloom" (seed: Int) {
+  var game = Game(seed, :monday)
+  while not game.is_over() { _ = game.hear(best_move(game.day)) }
+  expect game.harvests.map(harvest => harvest.weekday) == Weekday.all
+  expect game.harvests.all(harvest => harvest.won == harvest.par)
+  expect game.farewell().has("Your garden is in full bloom.")
+}
+
 type Line = word(Word) | gift(cliff.Gardener, Measures) | noise(List<u8>)
 type Word = yes | no | keep | next | hint | cliff | rules
 
@@ -90,5 +109,5 @@ test "whatever is typed, the replies are whole lines that fit a terminal" (
     shown += game.hear(typed) catch refusal { [refusal.advice] }
   }
 
-  for line in shown { expect line.size < 80 and not line.has('\n') }
+  for line in shown + game.farewell() { expect line.size < 80 and not line.has('\n') }
 }

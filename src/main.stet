@@ -24,9 +24,11 @@ fn play(edit game: Game) {
   say(game.greeting())
   while not game.is_over() {
     Console.print(game.prompt())
-    line = input.read_line() else return
+    line = input.read_line() else break
     say(game.hear(line) catch refusal { [refusal.advice] })
   }
+
+  say(game.farewell())
 }
 
 fn main() -> u8 {

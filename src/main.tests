@@ -20,6 +20,14 @@ test "the end of the input ends the game" with scenarios {
   })
 }
 
+test "a day that's left unfinished isn't counted" with scenarios {
+  with_game(() => {
+    run = run_command("--seed 7", input: "hint\ndill 12\n\n" + each("quit\n", ""))
+    expect run.stdout.contains("\n  In all   27    29      1\n")
+    expect run.stdout.ends_with("To play these cliffs again, start with --seed 7.\n")
+  })
+}
+
 test "a wrong option is refused before the game starts" with scenarios {
   with_game(() => {
     run = run_command(each("--seed x", "--day someday", "extra"))
