@@ -80,7 +80,7 @@ fn verdict_on_shares(turn: Turn, cheapest: [Measures]) -> List<Text> {
   }
 
   lines + [
-    "The cheapest majority was with {listed(bought)}.",
+    "At these prices, the cheapest majority was with {listed(bought)}.",
     "It costs {turn.cliff.water() - cheapest[0]}, and leaves {whom(proposer)} {cheapest[0]}.",
   ]
 }
@@ -91,7 +91,7 @@ fn remark(gardener: Gardener, offered: Measures, asked: Measures, is_needed: Boo
   if offered > asked and is_needed {
     "{name} could have been won over for {asked}, which is {offered - asked} less."
   } else if offered >= asked and not is_needed {
-    "The cheapest majority does without {whom(gardener)}, who cost {offered}."
+    "Paying {whom(gardener)} {offered} was no part of the cheapest deal."
   } else if 0 < offered < asked {
     "{offered} was too little for {whom(gardener)}, at a price of {asked}."
   } else if offered == 0 and is_needed {

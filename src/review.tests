@@ -12,10 +12,10 @@ test "it names who was overpaid, who wasn't needed and who was overlooked" {
       Briar       4          24     25       25              0
       Clover      4          11     12        0             12
       Dill        6           0      1        4              1
-    The cheapest majority does without Briar, who cost 25.
+    Paying Briar 25 was no part of the cheapest deal.
     Clover could have been won over for 12, but got no offer.
     Dill could have been won over for 1, which is 3 less.
-    The cheapest majority was with Clover and Dill.
+    At these prices, the cheapest majority was with Clover and Dill.
     It costs 13, and leaves you 33.
     """
 }
@@ -38,7 +38,7 @@ test "a proposer with a majority of their own needs nobody" {
   lines = review(Turn(cliff_of([3, 2], [24, 12], seat: 0), [11, 13], true))
   expect lines[0] == "You needed no votes from below."
   expect lines[3..]
-    == ["The cheapest majority does without Briar, who cost 13.", "You could have kept all 24."]
+    == ["Paying Briar 13 was no part of the cheapest deal.", "You could have kept all 24."]
 }
 
 // Waiting is worth 9 to you, and 11 to Clover.

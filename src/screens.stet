@@ -10,7 +10,9 @@ pub const welcome = """
   The gardener at the water proposes how to share it. If most of the votes in
   reach agree, it's shared. If not, it falls a ledge and shrinks, and the
   proposer is left above with nothing. The others only vote for more than
-  they'd get by waiting. Win all the water you can. Type rules for the rest.
+  they'd get by waiting. You have a week to win all the water you can.
+
+  Type rules for the details, hint for help with the reasoning, or quit.
   """
 
 pub const rules = """
