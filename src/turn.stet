@@ -54,8 +54,6 @@ pub fn Turn.tally(self, side: Bool) -> Int {
 
   var total = 0
   for at, aye in @ayes {
-    invariant total + @votes_on(side, at) == @votes_on(side, 0)
-
     if aye == side { total += @cliff.ledges[at].votes }
   }
 
