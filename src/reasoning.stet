@@ -40,6 +40,10 @@ pub fn outbid(cliff: Cliff, waiting: [Measures]) -> List<Measures>? {
 pub fn best_shares(cliff: Cliff) -> List<Measures> {
   claim cliff.is_divided_by(result)
   claim outbid(cliff, expectations(cliff)[1..]) == result
+
+  // A proposer can always afford a majority. The recursion goes one level deep for each ledge.
+  claim never panics except ["deep recursion"]
+  claim terminates
   decreases cliff.ledges.size
 
   waiting: List<Measures> = if cliff.is_last_ledge() { [] } else { best_shares(cliff.below()) }
@@ -49,6 +53,8 @@ pub fn best_shares(cliff: Cliff) -> List<Measures> {
 // Returns what each gardener in reach expects from waiting. The proposer would be left above.
 pub fn expectations(cliff: Cliff) -> List<Measures> {
   claim result.size == cliff.ledges.size
+  claim never panics except ["deep recursion"]
+  claim terminates
 
   if cliff.is_last_ledge() { [0] } else { [0] + best_shares(cliff.below()) }
 }
