@@ -29,7 +29,11 @@ pub data Ledge { gardener: Gardener, votes: Votes, water: Measures }
 // proposes. Those left above aren't in the list, so nothing can count their votes or pay them.
 pub data Cliff { ledges: List<Ledge> }
   where 1 <= ledges.size <= max_gardeners,
-    every i in 1..ledges.size { ledges[i].water + min_loss <= ledges[i - 1].water }
+    every i in 1..ledges.size { ledges[i].water + min_loss <= ledges[i - 1].water },
+    // Nobody stands on two ledges, so a gardener who's left above is out of reach for good.
+    every i in 0..ledges.size {
+      every j in 0..i { ledges[i].gardener != ledges[j].gardener }
+    }
 
 pub fn Cliff.water(self) -> Measures { @ledges[0].water }
 pub fn Cliff.proposer(self) -> Gardener { @ledges[0].gardener }
@@ -38,6 +42,9 @@ pub fn Cliff.total_votes(self) -> Int { @ledges.sum(ledge => ledge.votes) }
 
 // Returns how many ledges below the water this gardener is, or none if it's out of reach.
 pub fn Cliff.seat_of(self, gardener: Gardener) -> Int? {
+  claim every at, ledge in @ledges { (ledge.gardener == gardener) == (result == at) }
+  claim if result is some(seat) { 0 <= seat < @ledges.size }
+
   @ledges.find_where(ledge => ledge.gardener == gardener)
 }
 
@@ -53,11 +60,14 @@ pub fn Cliff.below(self) -> Cliff {
   require @ledges.size > 1
   claim result.ledges == @ledges[1..]
   claim result.water() < @water()
+  claim result.seat_of(@proposer()) is none
 
   Cliff { ledges: copy @ledges[1..] }
 }
 
 // Says whether these shares, one for each gardener in reach, divide exactly the water remaining.
 pub fn Cliff.is_divided_by(self, shares: [Measures]) -> Bool {
+  claim result == (shares.size == @ledges.size and shares.sum() == @ledges[0].water)
+
   shares.size == @ledges.size and shares.sum(share => Int(share)) == @water()
 }
