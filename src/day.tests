@@ -37,6 +37,17 @@ test "a person alone on the last ledge takes what's left" {
   expect day.is_over() and day.winnings() == 10
 }
 
+test "the person votes on every ledge that the water passes, and computers pay their price" {
+  var day = day_on(cliff_of([1, 1, 1, 1, 1, 6], [60, 50, 40, 30, 20, 10], seat: 5))
+  for offer in [11, 12, 13, 14, 15].reversed() {
+    expect day.offer()?.last() == offer
+    day.vote(false)
+  }
+
+  expect day.turns.map(turn => turn.shares[0]) == [45, 36, 27, 18, 9, 10]
+  expect day.is_over() and day.winnings() == 10
+}
+
 test "what gardeners expect from waiting is what they then get" (sketch: Sketch) {
   cliff = sketch.cliff(seat: 0)
   if cliff.is_last_ledge() { return }

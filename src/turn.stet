@@ -1,5 +1,5 @@
 // One proposal and the vote on it.
-import ./cliff { Cliff, Measures }
+import ./cliff { Cliff, Gardener, Measures }
 import ./coalition { votes_won }
 import ./reasoning
 
@@ -39,6 +39,15 @@ pub fn Turn.new(cliff: Cliff, shares: [Measures], you_accept: Bool) -> Turn {
   })
 
   Turn { cliff, shares, ayes }
+}
+
+// What the shares give this gardener, which is nothing if it's out of reach.
+pub spec fn Turn.share_of(self, gardener: Gardener) -> Int {
+  claim every seat, ledge in @cliff.ledges {
+    if ledge.gardener == gardener { result == @shares[seat] }
+  }
+
+  if @cliff.seat_of(gardener) is some(seat) { @shares[seat] } else { 0 }
 }
 
 // The votes on this side, from `seat` down.
