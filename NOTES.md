@@ -4,6 +4,7 @@
 - **What does a computer gardener do when it's offered exactly what it expects?** The spec gives only "more" and "less". Here it refuses, so its price is one measure more than it expects. A proposer always votes for its own shares.
 - **Does half of the votes make a majority?** Here it doesn't: a tie sends the water down.
 - **Must a computer's proposal be perfect?** If they all were, a person would only ever be offered their exact price or nothing, and voting would take no thought. So on the top ledge, and only there, a computer guesses at the person's price, and offers 1 to 3 measures more or less than waiting is worth. Nobody's expectations depend on the top ledge, so they all stay exact.
+- **What should a gardener expect if the person will have two equally cheap majorities to pick from?** Here it expects the one that a computer would pick, and that's what "their best" means in rule 4. A person who picks the other wins just as much, but then some computers get more than they expected, and some less.
 
 ## Rules that must always hold
 1. Shares are whole measures, none is negative, and they add up to exactly the water remaining.

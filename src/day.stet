@@ -1,4 +1,6 @@
 // One waterfall, from the top ledge until a proposal passes.
+part proofs/day
+
 import ./cliff { Cliff, Ledge, Measures }
 import ./reasoning
 import ./turn { Turn }

@@ -1,3 +1,4 @@
+import ./cliff { Votes }
 import ./helpers { Sketch, cliff_of }
 
 fn day_on(cliff: Cliff) -> Day { Day(cliff, reasoning.best_shares(cliff)) }
@@ -57,6 +58,29 @@ test "what gardeners expect from waiting is what they then get" (sketch: Sketch)
     expect day.turns.size == 2
     expect [0] + day.turns[1].shares == reasoning.expectations(cliff)
   }
+}
+
+test "waiting pays what was expected after any number of falls" (sketch: Sketch) {
+  // The person is on the lowest ledge, with enough votes to send the water down each time.
+  votes: List<Votes> = List.filled(sketch.count - 1, 1) + [6]
+  cliff = cliff_of(votes, sketch.cliff().ledges.map(ledge => ledge.water), seat: sketch.count - 1)
+  var day = day_on(cliff)
+  while not day.is_over() {
+    expected = reasoning.expectations(day.cliff())
+    day.vote(false)
+    var settled = copy day
+    if not settled.is_over() { settled.vote(true) }
+    expect settled.is_over()
+    expect settled.turns.last()?.shares == expected[1..]
+  }
+}
+
+test "a person who picks another majority that's as cheap pays another gardener" {
+  var day = Day(cliff_of([1, 6, 4, 1, 1], [50, 40, 30, 20, 10], seat: 1), [50, 0, 0, 0, 0])
+  expect reasoning.expectations(day.dawn) == [0, 39, 0, 1, 0]
+  day.vote(false)
+  day.propose([39, 0, 0, 1])
+  expect day.is_over() and day.winnings() == 39
 }
 
 // Returns every way to divide the water among this many gardeners.

@@ -112,3 +112,28 @@ proof fn ayes_are_bought(turn: Turn, sellers: [coalition.Seller], seat: Int) {
 
   if seat < turn.ayes.size { ayes_are_bought(turn, sellers, seat + 1) }
 }
+
+// The best shares pass however the person votes, unless they refuse more than they expect.
+pub proof fn best_shares_pass(turn: Turn, expected: [Measures]) {
+  require expected == reasoning.expectations(turn.cliff), expected.size == turn.ayes.size
+  require turn.shares == reasoning.best_shares(turn.cliff)
+  require if turn.cliff.seat_of(:you) is some(seat) and turn.shares[seat] > expected[seat] {
+    turn.ayes[seat]
+  }
+
+  claim turn.is_passed()
+
+  bought_votes_are_ayes(turn, reasoning.sellers(turn.cliff, expected[1..]), 1)
+}
+
+proof fn bought_votes_are_ayes(turn: Turn, sellers: [coalition.Seller], seat: Int) {
+  require 1 <= seat <= turn.ayes.size, sellers.size == turn.ayes.size - 1
+  require every at in 1..turn.ayes.size {
+    sellers[at - 1].votes == turn.cliff.ledges[at].votes
+      and (turn.ayes[at] or turn.shares[at] < sellers[at - 1].price)
+  }
+
+  claim turn.votes_on(true, seat) >= votes_won(sellers[seat - 1..], turn.shares[seat..])
+
+  if seat < turn.ayes.size { bought_votes_are_ayes(turn, sellers, seat + 1) }
+}
