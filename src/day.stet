@@ -138,6 +138,8 @@ pub fn Day.winnings(self) -> Measures {
 
 // Returns the most that the person could win from this day.
 pub fn Day.par(self) -> Measures {
+  claim never panics except ["deep recursion"]
+
   seat = @dawn.seat_of(:you) else return 0
   if seat == 0 { return reasoning.best_shares(@dawn)[0] }
 

@@ -137,3 +137,17 @@ proof fn bought_votes_are_ayes(turn: Turn, sellers: [coalition.Seller], seat: In
 
   if seat < turn.ayes.size { bought_votes_are_ayes(turn, sellers, seat + 1) }
 }
+
+// A proposal that passes would still pass if more gardeners were for it.
+pub proof fn more_ayes_still_pass(fewer: Turn, more: Turn) {
+  require fewer.cliff == more.cliff
+  require every at, aye in fewer.ayes {
+    if aye { more.ayes[at] }
+  }
+
+  claim if fewer.is_passed() { more.is_passed() }
+
+  prove every seat in 0..=fewer.ayes.size {
+    fewer.votes_on(true, seat) <= more.votes_on(true, seat)
+  }
+}

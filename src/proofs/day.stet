@@ -22,3 +22,81 @@ pub proof fn waiting_pays_what_was_expected(day: Day, at: Size) {
   prove next.cliff == day.turns[at].cliff.below()
   turn.best_shares_pass(next, reasoning.expectations(next.cliff))
 }
+
+// No play wins more than par, and the play that the backward reasoning recommends wins just that.
+pub proof fn par_is_the_most_to_be_won(day: Day) {
+  require day.is_over()
+  claim day.winnings() <= day.par()
+  claim if every turn in day.turns { is_best_play(turn) } { day.winnings() == day.par() }
+
+  if day.dawn.seat_of(:you) is some(seat) {
+    prove day.turns[0].cliff == day.dawn
+    if seat == 0 {
+      best_shares_bound_winnings(day, 0, seat)
+    } else {
+      par_of_a_voter(day, seat, reasoning.expectations(day.dawn))
+    }
+  }
+}
+
+proof fn par_of_a_voter(day: Day, seat: Size, expected: [Measures]) {
+  require day.is_over(), day.dawn.seat_of(:you) == seat, day.turns[0].cliff == day.dawn
+  require expected == reasoning.expectations(day.dawn), 0 < seat < expected.size
+  claim day.winnings() <= day.par()
+  claim if is_best_play(day.turns[0]) and (day.turns.size == 1 or is_best_play(day.turns[1])) {
+    day.winnings() == day.par()
+  }
+
+  prove day.turns[0].shares == day.opening
+
+  vote_decides_the_opening(day.turns[0], seat)
+  if day.turns.size > 1 {
+    prove day.turns[1].cliff == day.dawn.below()
+    best_shares_bound_winnings(day, 1, seat - 1)
+    prove day.winnings() <= expected[seat]
+    prove if is_best_play(day.turns[1]) { day.winnings() == expected[seat] }
+  } else {
+    prove day.winnings() == day.opening[seat]
+  }
+}
+
+// A turn goes as `par` supposes that it would, and saying yes never sinks a proposal.
+proof fn vote_decides_the_opening(first: Turn, seat: Size) {
+  require first.cliff.seat_of(:you) == seat, seat > 0
+  claim first.is_passed() == Turn(first.cliff, first.shares, first.ayes[seat]).is_passed()
+  claim if Turn(first.cliff, first.shares, false).is_passed() {
+    Turn(first.cliff, first.shares, true).is_passed()
+  }
+
+  same = Turn(first.cliff, first.shares, first.ayes[seat])
+  turn.more_ayes_still_pass(first, same)
+  turn.more_ayes_still_pass(same, first)
+  turn.more_ayes_still_pass(
+    Turn(first.cliff, first.shares, false),
+    Turn(first.cliff, first.shares, true),
+  )
+}
+
+// From a ledge whose proposer doesn't guess, the person in `seat` wins at most their part of its
+// best shares, and the recommended play wins all of that.
+proof fn best_shares_bound_winnings(day: Day, at: Size, seat: Size) {
+  require day.is_over(), at < day.turns.size, at > 0 or seat == 0
+  require day.turns[at].cliff.seat_of(:you) == seat
+  claim day.winnings() <= reasoning.best_shares(day.turns[at].cliff)[seat]
+  claim if is_best_play(day.turns[at]) {
+    day.winnings() == reasoning.best_shares(day.turns[at].cliff)[seat]
+  }
+
+  decreases seat
+
+  here = day.turns[at]
+  expected = reasoning.expectations(here.cliff)
+  if seat == 0 {
+    turn.best_shares_are_best(here, expected, reasoning.best_shares(here.cliff))
+  } else if here.ayes[seat] or here.shares[seat] <= expected[seat] {
+    turn.best_shares_pass(here, expected)
+  } else if at + 1 < day.turns.size {
+    prove day.turns[at + 1].cliff == here.cliff.below()
+    best_shares_bound_winnings(day, at + 1, seat - 1)
+  }
+}
