@@ -21,6 +21,7 @@ pub fn cheapest(sellers: [Seller], needed: Int) -> List<Measures>? {
     payments.size == sellers.size
       and votes_won(sellers, payments) >= needed
       and payments.sum() <= sellers.sum(seller => seller.price)
+      and every at, paid in payments { paid == 0 or paid == sellers[at].price }
   }
 
   if needed <= 0 { return List.filled(sellers.size, 0) }

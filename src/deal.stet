@@ -1,6 +1,6 @@
 // Deals the cliffs of a week. Most random cliffs are dull, so it draws until one is worth playing.
 import random
-import ./cliff { Cliff, Gardener, Ledge, max_votes }
+import ./cliff { Cliff, Gardener, Ledge, Measures, max_votes }
 import ./day { Day }
 import ./reasoning
 import ./turn { Turn }
@@ -19,8 +19,36 @@ pub table Weekday | title: Str  | gardeners: Int | seat: Int {
 // A person who has to judge an offer has at least this much to gain by waiting.
 const min_stake = 6
 
+// Says whether the cliff has the day's gardeners, with the person in their seat, and water in the
+// ranges that NOTES.md gives.
+spec fn suits(cliff: Cliff, weekday: Weekday) -> Bool {
+  cliff.ledges.size == weekday.gardeners
+    and cliff.ledges[weekday.seat].gardener == :you
+    and 8 <= cliff.ledges[weekday.gardeners - 1].water <= 20
+    and every at in 1..cliff.ledges.size {
+      7 <= cliff.ledges[at - 1].water - cliff.ledges[at].water <= 14
+    }
+}
+
 // The same seed and weekday always give the same day.
 pub fn deal(seed: Int, weekday: Weekday) -> Day {
+  claim suits(result.dawn, weekday) and result.turns.is_empty()
+
+  // Nobody starts a day with half of the votes.
+  claim every ledge in result.dawn.ledges {
+    2 * ledge.votes < result.dawn.ledges.sum(each => each.votes)
+  }
+
+  // An offer misses what waiting is worth by 1 to 3 measures, and the person's vote decides it.
+  claim if result.offer() is some(offer) {
+    1 <= (offer[weekday.seat] - reasoning.expectations(result.dawn)[weekday.seat]).abs() <= 3
+      and not Turn(result.dawn, offer, false).is_passed()
+  }
+
+  claim if result.offer() is some(offer) {
+    if Turn(result.dawn, offer, true) returns accepted { accepted.is_passed() }
+  }
+
   var rng = random.stream(seed, Int(weekday))
 
   // Drawn just once, so that a mean offer is as likely as a generous one.
@@ -34,6 +62,8 @@ pub fn deal(seed: Int, weekday: Weekday) -> Day {
 }
 
 fn draw_cliff(edit rng: random.Rng, weekday: Weekday) -> Cliff {
+  claim suits(result, weekday)
+
   var gardeners = rng.sample(Gardener.all[1..], weekday.gardeners - 1).sorted_by(g => Int(g))
   gardeners.insert(weekday.seat, :you)
 
@@ -61,6 +91,19 @@ fn day_to_propose(cliff: Cliff) -> Day? {
 // The opener guesses at the person's price, and so offers `margin` more than waiting is worth.
 // Returns none unless the person has something at stake, and their vote decides.
 fn day_to_vote(cliff: Cliff, margin: Int) -> Day? {
+  proved require cliff.proposer() != :you
+  claim if result is some(day) { day.dawn == cliff and day.turns.is_empty() }
+  claim if result is some(day) {
+    day.offer() is some(offer)
+      and cliff.seat_of(:you) is some(seat)
+      and offer[seat] == reasoning.expectations(cliff)[seat] + margin
+      and not Turn(cliff, offer, false).is_passed()
+  }
+
+  claim if result is some(day) and day.offer() is some(offer) {
+    if Turn(cliff, offer, true) returns accepted { accepted.is_passed() }
+  }
+
   seat = try cliff.seat_of(:you)
   var guessed = reasoning.expectations(cliff)
   if guessed[seat] < min_stake { return none }
@@ -70,5 +113,22 @@ fn day_to_vote(cliff: Cliff, margin: Int) -> Day? {
     return none
   }
 
-  Day(cliff, opening)
+  prove opening[seat] == reasoning.expectations(cliff)[seat] + margin
+  proof a_yes_passes(cliff, guessed[1..], opening)
+  day = Day(cliff, opening)
+  prove day.turns.is_empty()
+  prove day.offer() == opening
+  day
+}
+
+// A wrong guess at the person's price still buys a majority, if the person accepts it.
+proof fn a_yes_passes(cliff: Cliff, guessed: [Measures], opening: [Measures]) {
+  require guessed.size == cliff.ledges.size - 1, reasoning.outbid(cliff, guessed) == opening
+  require every at in 1..cliff.ledges.size {
+    cliff.ledges[at].gardener == :you or guessed[at - 1] == reasoning.expectations(cliff)[at]
+  }
+
+  claim Turn(cliff, opening, true).is_passed()
+
+  turn.outbidding_passes(Turn(cliff, opening, true), guessed)
 }

@@ -1,5 +1,29 @@
 test "a seed repeats its days" (seed: Int, weekday: Weekday) {
   expect deal(seed, weekday).dawn == deal(seed, weekday).dawn
+  expect deal(seed, weekday).offer() == deal(seed, weekday).offer()
+}
+
+test "each seed deals its own cliffs, and each day of a week its own" {
+  var cliffs = Set<Text>()
+  for seed in 0..20 {
+    for weekday in Weekday.all { cliffs.add("{deal(seed, weekday).dawn}") }
+  }
+
+  expect cliffs.size == 20 * 7
+}
+
+test "the cliffs grow through the week, and the person proposes every other day" {
+  dawns = Weekday.all.map(weekday => deal(7, weekday).dawn)
+  expect dawns.map(dawn => dawn.ledges.size) == [3, 3, 4, 4, 5, 5, 6]
+  expect dawns.map(dawn => dawn.proposer() == :you) == [true, false, true, false, true, false, true]
+}
+
+test "nobody starts a day with half of the votes" {
+  weekday = each(Weekday.all)
+  for seed in 0..100 {
+    votes = deal(seed, weekday).dawn.ledges.map(ledge => Int(ledge.votes))
+    expect votes.all(own => 1 <= own <= 6 and own < votes.sum() - own)
+  }
 }
 
 test "each day has the person in their seat, and nobody twice" (seed: Int, weekday: Weekday) {

@@ -29,6 +29,11 @@ pub fn outbid(cliff: Cliff, waiting: [Measures]) -> List<Measures>? {
   require waiting.size == cliff.ledges.size - 1
   claim if result is some(shares) { cliff.is_divided_by(shares) }
 
+  // Each gardener below is offered its exact price or nothing.
+  claim if result is some(shares) {
+    every at in 1..shares.size { shares[at] == 0 or shares[at] == waiting[at - 1] + 1 }
+  }
+
   needed = cliff.majority() - cliff.ledges[0].votes
   payments = coalition.cheapest(sellers(cliff, waiting), needed)
     else panic("all of the votes make a majority")

@@ -123,7 +123,16 @@ pub proof fn best_shares_pass(turn: Turn, expected: [Measures]) {
 
   claim turn.is_passed()
 
-  bought_votes_are_ayes(turn, reasoning.sellers(turn.cliff, expected[1..]), 1)
+  outbidding_passes(turn, expected[1..])
+}
+
+// Shares that outbid `waiting` pass, if those who are offered more than that are for them.
+pub proof fn outbidding_passes(turn: Turn, waiting: [Measures]) {
+  require waiting.size == turn.ayes.size - 1, reasoning.outbid(turn.cliff, waiting) == turn.shares
+  require every at in 1..turn.ayes.size { turn.ayes[at] or turn.shares[at] <= waiting[at - 1] }
+  claim turn.is_passed()
+
+  bought_votes_are_ayes(turn, reasoning.sellers(turn.cliff, waiting), 1)
 }
 
 proof fn bought_votes_are_ayes(turn: Turn, sellers: [coalition.Seller], seat: Int) {
