@@ -16,7 +16,8 @@ pub fn review(turn: Turn) -> List<Text> {
 // and if the proposer found one, that's the one.
 fn cheapest_deal(turn: Turn) -> List<Measures> {
   claim turn.cliff.is_divided_by(result) and result[0] == best_shares(turn.cliff)[0]
-  claim result == best_shares(turn.cliff) or (result == turn.shares and turn.is_passed())
+  claim result == best_shares(turn.cliff)
+    or (result == turn.shares and turn.is_passed() and held_out(turn, expectations(turn.cliff)))
 
   best = best_shares(turn.cliff)
   if turn.is_passed() and turn.shares[0] == best[0] and not sold_short(turn) {
@@ -26,8 +27,39 @@ fn cheapest_deal(turn: Turn) -> List<Measures> {
   }
 }
 
+// Says whether all who voted for the shares were offered more than they expected from waiting.
+spec fn held_out(turn: Turn, expected: [Measures]) -> Bool {
+  expected.size == turn.shares.size and every seat in 1..turn.shares.size {
+    if turn.ayes[seat] { turn.shares[seat] > expected[seat] }
+  }
+}
+
+// The deal that the review calls cheapest passes, and none that passes leaves the proposer more.
+// `trial` is any proposal from the same ledge, on which everyone holds out for their price.
+pub proof fn the_cheapest_deal_is_honest(
+  reviewed: Turn,
+  trial: Turn,
+  expected: [Measures],
+  best: [Measures],
+  cheapest: [Measures],
+) {
+  require trial.cliff == reviewed.cliff, cheapest == cheapest_deal(reviewed)
+  require expected == expectations(trial.cliff), best == best_shares(trial.cliff)
+  require expected.size == trial.ayes.size
+  require every at in 1..trial.ayes.size { trial.ayes[at] == (trial.shares[at] > expected[at]) }
+  claim if trial.shares == cheapest { trial.is_passed() }
+  claim if trial.is_passed() { trial.shares[0] <= cheapest[0] }
+
+  turn.best_shares_are_best(trial, expected, best)
+  if trial.shares == reviewed.shares and held_out(reviewed, expected) {
+    turn.more_ayes_still_pass(reviewed, trial)
+  }
+}
+
 // Says whether anyone voted for less than their price, as only the person can.
 fn sold_short(turn: Turn) -> Bool {
+  claim result == not held_out(turn, expectations(turn.cliff))
+
   expected = expectations(turn.cliff)
   for seat in 1..turn.shares.size {
     if turn.ayes[seat] and not accepts(turn.shares[seat], expected[seat]) { return true }
