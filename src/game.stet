@@ -71,6 +71,20 @@ fn Game.rest(edit self, request: Str) -> List<Text> {
 }
 
 fn Game.play(edit self, request: Str) -> List<Text> {
+  require not @day.is_over()
+
+  // Looking and hints cost no water.
+  claim if request is "cliff" | "hint" { succeeds and identical(@day, old @day) }
+
+  // A yes is counted for the offer and a no against it, and no other line casts a vote.
+  claim if (old @day).offer() is not none and (old @day).cliff().seat_of(:you) is some(seat) {
+    match request {
+      "yes" | "y" | "accept" => succeeds and @day.turns[(old @day).turns.size].ayes[seat]
+      "no" | "n" | "reject" => succeeds and not @day.turns[(old @day).turns.size].ayes[seat]
+      else => identical(@day, old @day)
+    }
+  }
+
   if request == "cliff" { return @scene() }
   if request == "hint" { return @hint() }
   seen = @day.turns.size

@@ -33,6 +33,44 @@ test "refusing an offer can make the person the proposer" {
   expect game.day.winnings() == 10
 }
 
+test "every way to say yes is a vote for the offer" {
+  var game = Game(7, :tuesday)
+  reply = game.hear(each("yes", "y", "accept", " Y ", "Accept"))
+  expect reply[0].starts_with("  For: ") and reply[0].contains("you")
+  expect game.day.is_over() and game.day.winnings() == 7
+}
+
+test "every way to say no is a vote against it" {
+  var game = Game(7, :tuesday)
+  reply = game.hear(each("no", "n", "reject", " N ", "Reject"))
+  expect reply[1].starts_with("  Against: you")
+  expect game.day.cliff().proposer() == :you
+}
+
+test "a line that isn't plainly yes or no casts no vote" {
+  var game = Game(7, :tuesday)
+  line = each("", "ye", "yes no", "nope", "not yes", "1", "keep", "dill 5", "next")
+  expect game.hear(line) fails Refusal { advice: "That isn't a vote. If you're stuck, type rules." }
+  expect game.day.turns.is_empty()
+}
+
+test "a vote isn't taken for a proposal" {
+  var game = Game(7, :monday)
+  expect game.hear(each("yes", "y", "no", "n", "", "next")) fails Refusal { .. }
+}
+
+test "the rules, the cliff and a hint make no move" {
+  var game = Game(7, each(Weekday.monday, Weekday.tuesday))
+  expect not game.hear(each("rules", "help", "?", "cliff", "hint")).is_empty()
+  expect game.day.turns.is_empty() and not game.is_over()
+}
+
+test "every way to quit ends the game, with no move made" {
+  var game = Game(7, each(Weekday.monday, Weekday.tuesday))
+  expect game.hear(each("quit", "q", "exit", " Quit ")).is_empty()
+  expect game.is_over() and game.day.turns.is_empty()
+}
+
 test "the next day waits until the person is ready, and Sunday is the last" {
   var game = Game(7, :saturday)
   _ = game.hear("yes")
