@@ -1,4 +1,4 @@
-// Cliffs for the other tests.
+// Cliffs, shares and lines for the other tests.
 import ./cliff { Cliff, Gardener, Ledge, Measures, Votes, max_gardeners, min_loss }
 
 // Builds a cliff from its votes and water, from the top. `seat` is the person's, if they're on it.
@@ -26,4 +26,21 @@ pub fn Sketch.cliff(self, seat: Int? = none) -> Cliff {
   var water: List<Measures> = [@extra_losses[0]]
   for at in 1..@count { water.insert(0, water[0] + min_loss + @extra_losses[at]) }
   cliff_of(@votes[..@count], water, seat)
+}
+
+// Returns shares of this cliff's water, cut from `gifts` to fit. The proposer keeps the rest.
+pub fn shares_from(gifts: [Measures; max_gardeners], cliff: Cliff) -> List<Measures> {
+  var shares: List<Measures> = [cliff.water()]
+  for seat in 1..cliff.ledges.size {
+    gift = gifts[seat] % (shares[0] + 1)
+    shares[0] -= gift
+    shares.push(gift)
+  }
+
+  shares
+}
+
+// Drops blank lines and the spaces that line up columns, for tests that are about the figures.
+pub fn squeezed(lines: [Text]) -> List<Text> {
+  lines.filter(line => not line.is_blank()).map(line => line.words().list().join(" "))
 }

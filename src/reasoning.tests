@@ -1,4 +1,6 @@
+import ./cliff { Votes }
 import ./helpers { Sketch, cliff_of }
+import ./plain
 
 test "the last gardener takes all that's left" {
   expect best_shares(cliff_of([3], [12])) == [12]
@@ -31,4 +33,17 @@ test "a proposer can't outbid with water that isn't there" {
 test "every proposer can afford a majority, and keep some" (sketch: Sketch) {
   cliff = sketch.cliff()
   expect best_shares(cliff)[0] > 0 or cliff.water() == 0
+}
+
+test "the reasoning agrees with trying every coalition on every ledge" (sketch: Sketch) {
+  cliff = sketch.cliff()
+  expect best_shares(cliff) == plain.best(cliff.ledges)
+  expect expectations(cliff) == plain.waiting(cliff.ledges)
+}
+
+test "between equally cheap majorities, the nearer gardener is paid" {
+  // With few votes and even drops, many majorities cost the same.
+  votes: List<Votes> = List.filled_by(6, _ => each(1, 2))
+  cliff = cliff_of(votes, [36, 30, 24, 18, 12, 6])
+  expect best_shares(cliff) == plain.best(cliff.ledges)
 }

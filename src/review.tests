@@ -1,4 +1,6 @@
-import ./helpers { cliff_of }
+import ./cliff { Cliff }
+import ./helpers { Sketch, cliff_of, shares_from, squeezed }
+import ./plain { Ballot }
 
 // You need 7 more votes. Briar expects 24, Clover 11 and Dill nothing.
 fn proposed(shares: [Measures]) -> List<Text> {
@@ -81,5 +83,69 @@ test "of every division, just the best that pass draw no complaint" {
     expect review(turn).has("No majority was cheaper.") == is_best
     advised = Turn(cliff, cheapest_deal(turn), true)
     expect advised.is_passed() and advised.shares[0] == most
+  }
+}
+
+// Holds a review's figures and verdicts against the plain rules.
+fn check_review(cliff: Cliff, shares: [Measures], you_accept: Bool) {
+  ledges = cliff.ledges
+  ballot = Ballot { ledges, shares, you_accept }
+  waiting = plain.waiting(ledges)
+  best = plain.best(ledges)
+  lines = squeezed(review(Turn(cliff, shares, you_accept)))
+
+  needed = plain.votes_to_pass(ledges) - ledges[0].votes
+  expect lines[0].starts_with(
+    "{ledges[0].gardener.title} needed {if needed > 0 { "{needed}" } else { "no" }} vote"
+  )
+
+  // Another majority counts as the cheapest if it cost the same, and passed at everyone's price.
+  your_seat = ledges.find_where(ledge => ledge.gardener == :you)
+  is_sold_short =
+    your_seat is some(seat) and seat > 0 and you_accept and shares[seat] <= waiting[seat]
+  is_as_cheap = shares == best or (shares[0] == best[0] and ballot.passes() and not is_sold_short)
+  expect lines.has("No majority was cheaper.") == is_as_cheap
+
+  cheapest = if is_as_cheap { shares } else { best }
+  for seat in 1..ledges.size {
+    figures = "{waiting[seat]} {waiting[seat] + 1} {shares[seat]} {cheapest[seat]}"
+    expect lines[seat + 1] == "{ledges[seat].gardener.title} {ledges[seat].votes} {figures}"
+  }
+
+  cost = ledges[0].water - best[0]
+  if not is_as_cheap and cost > 0 {
+    expect lines.has("It costs {cost}, and leaves {whom(ledges[0].gardener)} {best[0]}.")
+  }
+
+  if your_seat is some(seat) and seat > 0 {
+    other = Ballot { ..ballot, you_accept: not you_accept }
+    won = if ballot.passes() { shares[seat] } else { waiting[seat] }
+    forgone = if other.passes() { shares[seat] } else { waiting[seat] }
+    expect lines[lines.size - 1].starts_with("It was a mistake") == (won < forgone)
+    expect lines[lines.size - 1].starts_with("You were right") == (won > forgone)
+  }
+}
+
+type Seat = Int where 0 <= it <= 5
+
+test "a review's figures agree with the plain rules, wherever the person stands" (
+  sketch: Sketch,
+  seat: Seat,
+  gifts: [Measures; 6],
+  you_accept: Bool,
+) {
+  cliff = sketch.cliff(seat % sketch.count)
+  check_review(cliff, shares_from(gifts, cliff), you_accept)
+  check_review(cliff, plain.best(cliff.ledges), you_accept)
+}
+
+test "every division of a small waterfall is reviewed as the plain rules say" {
+  cliff = cliff_of([each(1..=3), each(1..=3), each(1..=3)], [16, 9, 3], seat: each(0..3))
+  for kept in 0..=16 {
+    for second in 0..=16 - kept {
+      for you_accept in [true, false] {
+        check_review(cliff, [kept, second, 16 - kept - second], you_accept)
+      }
+    }
   }
 }
