@@ -1,4 +1,8 @@
+import ./cliff { Cliff, Ledge, Votes }
+import ./helpers { Sketch, cliff_of }
+import ./plain
 import ./reasoning
+import ./referee { Referee, figures }
 
 // With seed 7, Monday has you, Dill and Elder, and Tuesday has Clover, you and Dill.
 
@@ -31,6 +35,24 @@ test "refusing an offer can make the person the proposer" {
   expect reply.has("You were right to refuse 7, since waiting was worth 10.")
   expect reply.has("No majority was cheaper.")
   expect game.day.winnings() == 10
+}
+
+test "after a fall, the scene leaves out those above" {
+  var game = Game(7, :thursday)
+  _ = game.hear("no")
+  reply = game.hear("no")
+  scene = game.hear("cliff")
+  expect reply.last_items(scene.size) == scene
+  expect scene.join("\n") == """
+             votes  water
+      Aster      -      -  ## left above
+      Dill       -      -  #### left above
+      You        2     18  ######~~~~~~ <- now
+      Elder      5      9  ########...
+
+    It takes 4 of the 7 votes in reach to pass.
+    """
+  expect game.prompt() == "> Share out 18 measures, as in \"elder 5\". You keep the rest."
 }
 
 test "every way to say yes is a vote for the offer" {
@@ -148,4 +170,70 @@ test "whatever is typed, the replies are whole lines that fit a terminal" (
   }
 
   for line in shown + game.farewell() { expect line.size < 80 and not line.has('\n') }
+}
+
+// Makes each kind of move at each point of the day, and holds every reply against the referee's.
+fn check_every_path(game: Game, referee: Referee) {
+  var looking = copy game
+  expect figures(looking.hear("cliff")) == referee.scene()
+
+  ledges = referee.in_reach()
+  if referee.is_yours_to_propose() {
+    expect game.prompt().starts_with("> Share out {ledges[0].water} measures")
+    for shares in proposals(ledges) {
+      var next = copy referee
+      told = next.propose(shares)
+      check_move(game, shares.map(share => "{share}").join(" "), told, next)
+    }
+  } else {
+    expect game.prompt() == "> Do you accept? Type yes or no."
+    for accept in [true, false] {
+      var next = copy referee
+      told = next.vote(accept)
+      check_move(game, if accept { "y" } else { "n" }, told, next)
+    }
+  }
+}
+
+// `told` is what the referee says of the votes that this line leads to.
+fn check_move(take game: Game, line: Str, told: [Text], referee: Referee) {
+  reply = figures(game.hear(line))
+  expect game.day.is_over() == referee.is_over()
+  if referee.is_over() {
+    expect reply[..told.size] == told
+  } else {
+    expect reply == told + referee.scene()
+    check_every_path(game, referee)
+  }
+}
+
+// Returns the best shares, and those that give all of the water to one gardener.
+fn proposals(ledges: [Ledge]) -> List<List<Measures>> {
+  var all = [plain.best(ledges)] + List.filled(ledges.size, List.filled(ledges.size, Measures(0)))
+  for seat in 0..ledges.size { all[seat + 1][seat] = ledges[0].water }
+  all
+}
+
+fn check_day(game: Game) {
+  referee = Referee { dawn: game.day.dawn.ledges, opening: game.day.offer() }
+  expect figures(game.morning()) == ["=== {game.weekday.title} ==="] + referee.scene()
+  check_every_path(game, referee)
+}
+
+fn game_on(cliff: Cliff) -> Game {
+  Game { seed: 0, weekday: :monday, day: Day(cliff, plain.best(cliff.ledges)) }
+}
+
+test "however a dealt day is played, it's shown as the referee says" {
+  check_day(Game(each(0..10), each(Weekday.all)))
+}
+
+test "a day is shown as the referee says, however far the water falls" {
+  seat = each(0..6)
+  votes: List<Votes> = List.filled_by(6, at => if at == seat { 6 } else { 1 })
+  check_day(game_on(cliff_of(votes, [60, 50, 40, 30, 20, 10], seat)))
+}
+
+test "a day on any cliff is shown as the referee says" (sketch: Sketch, seat: Size) {
+  if sketch.count > 1 { check_day(game_on(sketch.cliff(seat % sketch.count))) }
 }

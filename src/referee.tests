@@ -1,0 +1,83 @@
+// Follows a day by the plain rules, and says what each reply should show. Its lines are squeezed,
+// and leave out the rock and the ripples.
+import ./cliff { Ledge, Measures }
+import ./helpers { squeezed }
+import ./plain { Ballot }
+import ./wording { does, listed, measures, votes, whom, whose }
+
+// `opening` is a computer's proposal from the top ledge, and `ballots` are the votes so far.
+pub data Referee { dawn: List<Ledge>, opening: List<Measures>?, ballots: List<Ballot> = [] }
+
+// Reduces the game's lines to what the referee gives.
+pub fn figures(lines: [Text]) -> List<Text> {
+  squeezed(lines).map(line => {
+    line.words().filter(word => not word.starts_with("#")).join(" ")
+  })
+}
+
+pub fn Referee.is_over(self) -> Bool { @ballots.any(ballot => ballot.passes()) }
+pub fn Referee.in_reach(self) -> List<Ledge> { copy @dawn[@ballots.size..] }
+pub fn Referee.is_yours_to_propose(self) -> Bool { @dawn[@ballots.size].gardener == :you }
+
+fn Referee.computer_shares(self) -> List<Measures> {
+  if @ballots.is_empty() and @opening is some(shares) { shares } else { plain.best(@in_reach()) }
+}
+
+pub fn Referee.scene(self) -> List<Text> {
+  var lines: List<Text> = ["votes water"]
+  for at, ledge in @dawn {
+    row = if at < @ballots.size { "- - left above" } else { "{ledge.votes} {ledge.water}" }
+    lines.push("{ledge.gardener.title} {row}{if at == @ballots.size { " <- now" } else { "" }}")
+  }
+
+  ledges = @in_reach()
+  total = votes(plain.total_votes(ledges))
+  lines.push("It takes {plain.votes_to_pass(ledges)} of the {total} in reach to pass.")
+  if not @is_yours_to_propose() { lines.push(proposal(ledges, @computer_shares())) }
+  lines
+}
+
+pub fn Referee.propose(edit self, shares: [Measures]) -> List<Text> {
+  [proposal(@in_reach(), shares)] + @put_to_vote(shares, true)
+}
+
+pub fn Referee.vote(edit self, accept: Bool) -> List<Text> {
+  @put_to_vote(@computer_shares(), accept)
+}
+
+// Tells this vote, and those after it in which the person has no say.
+fn Referee.put_to_vote(edit self, shares: [Measures], you_accept: Bool) -> List<Text> {
+  ballot = Ballot { ledges: @in_reach(), shares, you_accept }
+  @ballots.push(ballot)
+  lines = outcome(ballot)
+  if @is_over() or has_your_move(@in_reach()) { return lines }
+  lines + @propose(@computer_shares())
+}
+
+pub fn has_your_move(ledges: [Ledge]) -> Bool {
+  ledges.size > 1 and ledges.any(ledge => ledge.gardener == :you)
+}
+
+fn proposal(ledges: [Ledge], shares: [Measures]) -> Text {
+  if ledges.size == 1 { return "{does(ledges[0].gardener, "take")} all that's left." }
+  parts = List.filled_by(ledges.size, at => "{whom(ledges[at].gardener)} {shares[at]}")
+  "{does(ledges[0].gardener, "propose")}: {parts.join(", ")}."
+}
+
+fn outcome(ballot: Ballot) -> List<Text> {
+  [proposer, next, ..] = ballot.ledges else return []
+  ayes = ballot.voters(true)
+  noes = ballot.voters(false)
+  sides: List<Text> = ["For: {names(ayes)}", "Against: {names(noes)}"]
+  count = "{votes(plain.total_votes(ayes))} to {plain.total_votes(noes)}"
+  if ballot.passes() { return sides + ["Passed, by {count}."] }
+
+  sides + [
+    "Rejected, with {count}. {does(proposer.gardener, "stay")} above, out of reach.",
+    "The water falls to {whose(next.gardener)} ledge, and shrinks to {measures(next.water)}.",
+  ]
+}
+
+fn names(voters: [Ledge]) -> Text {
+  listed(voters.map(ledge => "{whom(ledge.gardener)} ({ledge.votes})"))
+}
