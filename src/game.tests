@@ -2,7 +2,8 @@ import ./cliff { Cliff, Ledge, Votes }
 import ./helpers { Sketch, cliff_of }
 import ./plain
 import ./reasoning
-import ./referee { Referee, figures }
+import ./referee { Referee, figures, forecast, has_your_move }
+import ./turn { Turn }
 
 // With seed 7, Monday has you, Dill and Elder, and Tuesday has Clover, you and Dill.
 
@@ -53,6 +54,41 @@ test "after a fall, the scene leaves out those above" {
     It takes 4 of the 7 votes in reach to pass.
     """
   expect game.prompt() == "> Share out 18 measures, as in \"elder 5\". You keep the rest."
+}
+
+test "each vote is reviewed, however far below the proposer the person stood" {
+  var game = Game(7, :thursday)
+  for line in ["no", "no"] { _ = game.hear(line) }
+  reply = game.hear("keep")
+  expect reply.filter(line => line.ends_with(" from below.")) == [
+    "Aster needed 7 votes from below.",
+    "Dill needed 1 vote from below.",
+    "You needed 2 votes from below.",
+  ]
+  expect reply.has("You were right to refuse 6, since waiting was worth 9.")
+  expect reply.has("It was a mistake to refuse 9, since waiting was worth 8.")
+  expect reply.last() == "You carry home 0 measures. The best play wins 9."
+}
+
+test "the summary counts each step that a hint showed once, on its own day" {
+  var game = Game(7, :monday)
+  for line in ["hint", "hint", "hint", "dill 12", "", "hint", "no", "hint", "dill 16", "", "keep"] {
+    _ = game.hear(line)
+  }
+
+  expect game.harvests.map(harvest => harvest.hints) == [2, 1, 0]
+  expect game.harvests.map(harvest => harvest.won) == [27, 10, 0]
+}
+
+test "a day's cliff doesn't depend on where the week began" (seed: Int) {
+  var game = Game(seed, :monday)
+  while not game.is_over() {
+    is_new_day = game.day.is_over()
+    reply = game.hear(best_move(game.day))
+    if is_new_day {
+      expect Game(seed, game.weekday).greeting().last_items(reply.size) == reply
+    }
+  }
 }
 
 test "every way to say yes is a vote for the offer" {
@@ -177,7 +213,14 @@ fn check_every_path(game: Game, referee: Referee) {
   var looking = copy game
   expect figures(looking.hear("cliff")) == referee.scene()
 
+  // Hints stop short of the water's own ledge, however many are asked for.
   ledges = referee.in_reach()
+  for asked in 1..=ledges.size {
+    hint = figures(looking.hear("hint"))
+    steps = min(asked, ledges.size - 1)
+    expect hint[..hint.size - 1] == forecast(ledges, steps) and looking.hints == steps
+  }
+
   if referee.is_yours_to_propose() {
     expect game.prompt().starts_with("> Share out {ledges[0].water} measures")
     for shares in proposals(ledges) {
@@ -200,11 +243,26 @@ fn check_move(take game: Game, line: Str, told: [Text], referee: Referee) {
   reply = figures(game.hear(line))
   expect game.day.is_over() == referee.is_over()
   if referee.is_over() {
-    expect reply[..told.size] == told
+    expect reply == told + evening(referee, game.day.par())
+    expect game.harvests
+      == [Harvest { weekday: game.weekday, won: referee.winnings(), par: game.day.par(), hints: 0 }]
   } else {
     expect reply == told + referee.scene()
     check_every_path(game, referee)
   }
+}
+
+// Every vote that the person had a part in gets its review, whose figures review.tests checks.
+fn evening(referee: Referee, par: Measures) -> List<Text> {
+  var lines = ["--- Review ---"] + forecast(referee.dawn, referee.dawn.size)
+  for ballot in referee.ballots.filter(ballot => has_your_move(ballot.ledges)) {
+    turn = Turn(Cliff { ledges: ballot.ledges }, ballot.shares, ballot.you_accept)
+    lines += figures(review(turn))
+  }
+
+  won = referee.winnings()
+  beside = if won == par { "No play could win more." } else { "The best play wins {par}." }
+  lines + ["You carry home {measures(won)}. {beside}"]
 }
 
 // Returns the best shares, and those that give all of the water to one gardener.

@@ -54,6 +54,29 @@ fn Referee.put_to_vote(edit self, shares: [Measures], you_accept: Bool) -> List<
   lines + @propose(@computer_shares())
 }
 
+// Returns the person's share of the proposal that passed.
+pub fn Referee.winnings(self) -> Measures {
+  last = @ballots[@ballots.size - 1]
+  seat = last.ledges.find_where(ledge => ledge.gardener == :you) else return 0
+  last.shares[seat]
+}
+
+// Returns the first `steps` of the backward reasoning, for the gardeners on these ledges.
+pub fn forecast(ledges: [Ledge], steps: Int) -> List<Text> {
+  var lines: List<Text> = [
+    "Working backward, each proposer's best shares are:",
+    "If it reaches water {ledges.map(ledge => ledge.gardener.title).join(" ")}",
+  ]
+
+  for step in 1..=steps {
+    at = ledges.size - step
+    shares = plain.best(ledges[at..]).map(share => "{share}").join(" ")
+    lines.push("{ledges[at].gardener.title} {ledges[at].water} {"- ".repeat(at)}{shares}")
+  }
+
+  lines
+}
+
 pub fn has_your_move(ledges: [Ledge]) -> Bool {
   ledges.size > 1 and ledges.any(ledge => ledge.gardener == :you)
 }
