@@ -86,6 +86,22 @@ test "of every division, just the best that pass draw no complaint" {
   }
 }
 
+// `due` is what the cheapest deal pays this gardener.
+fn plain_remark(gardener: Gardener, offered: Int, asked: Int, due: Int) -> List<Text> {
+  if offered == due { return [] }
+  won_over = "{gardener.title} could have been won over for {asked}"
+  if offered == 0 { return ["{won_over}, but got no offer."] }
+  if offered < asked {
+    return ["{offered} was too little for {whom(gardener)}, at a price of {asked}."]
+  }
+
+  if due == 0 {
+    return ["Paying {whom(gardener)} {offered} was no part of the cheapest deal."]
+  }
+
+  ["{won_over}, which is {offered - due} less."]
+}
+
 // Holds a review's figures and verdicts against the plain rules.
 fn check_review(cliff: Cliff, shares: [Measures], you_accept: Bool) {
   ledges = cliff.ledges
@@ -110,6 +126,19 @@ fn check_review(cliff: Cliff, shares: [Measures], you_accept: Bool) {
   for seat in 1..ledges.size {
     figures = "{waiting[seat]} {waiting[seat] + 1} {shares[seat]} {cheapest[seat]}"
     expect lines[seat + 1] == "{ledges[seat].gardener.title} {ledges[seat].votes} {figures}"
+  }
+
+  var remarks = List<Text>()
+  for seat in 1..ledges.size {
+    remarks += plain_remark(ledges[seat].gardener, shares[seat], waiting[seat] + 1, cheapest[seat])
+  }
+
+  // They follow the table, and nothing else is said about one gardener.
+  if not is_as_cheap {
+    after_table = lines[ledges.size + 1..]
+    expect after_table[..remarks.size] == remarks
+    next = after_table[remarks.size]
+    expect next.starts_with("At these prices") or next.ends_with("could have kept all {best[0]}.")
   }
 
   cost = ledges[0].water - best[0]
@@ -146,6 +175,17 @@ test "every division of a small waterfall is reviewed as the plain rules say" {
       for you_accept in [true, false] {
         check_review(cliff, [kept, second, 16 - kept - second], you_accept)
       }
+    }
+  }
+}
+
+test "on a tall cliff, each gardener's offer is held against its own price" {
+  cliff = cliff_of([2, 4, 1, 5, 3, 2], [60, 50, 40, 30, 20, 10], seat: 0)
+  for seat in 1..6 {
+    for gift in 0..=60 {
+      var shares: List<Measures> = [60 - gift, 0, 0, 0, 0, 0]
+      shares[seat] = gift
+      check_review(cliff, shares, true)
     }
   }
 }
