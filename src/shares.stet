@@ -16,7 +16,7 @@ pub fn read_shares(line: Str, cliff: Cliff) -> List<Measures> {
   claim if succeeds { cliff.is_divided_by(result) }
 
   words = words_of(line)
-  shares = if line == "keep" {
+  shares = if words == ["keep"] {
     named_shares([], cliff)
   } else if words.all(word => not is_name(word)) {
     listed_shares(words, cliff)

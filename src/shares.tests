@@ -9,7 +9,12 @@ test "the proposer keeps what they don't give away" {
   line = each("clover 5 dill 3", "dill 3, clover 5", "c5 d3", "clo=5 d: 3", "c 05\td 3")
   expect read(line) == [22, 5, 3]
   expect read("dill 30") == [0, 0, 30]
-  expect read("keep") == [30, 0, 0]
+  expect read(each("keep", "keep,", ": keep")) == [30, 0, 0]
+}
+
+test "any start of a name means that gardener and no other" {
+  gardener = each(Gardener.all)
+  for size in 1..=gardener.name.size { expect gardener_named(gardener.name[..size]) == gardener }
 }
 
 test "shares that include the proposer's have to add up exactly" {
@@ -34,7 +39,7 @@ test "only gardeners in reach get a share, and just one" {
 
 test "other lines aren't shares" {
   expect read(
-    each("", ",", "!", "clover", "clover dill", "5 clover", "zed 5", "clovers 5", "é")
+    each("", ",", "!", "clover", "clover dill", "5 clover", "zed 5", "clovers 5", "é", "keep 5")
   ) fails Mistake.not_shares
 }
 
