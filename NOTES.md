@@ -20,6 +20,7 @@
 - Computers expect the person to play their best lower down, and to refuse an offer that only equals waiting.
 - The person starts on the top ledge on Monday, Wednesday, Friday and Sunday. On the other days their vote decides the first proposal.
 - Each gardener has 1 to 6 votes, and nobody starts a day with half of them. The last ledge gets 8 to 20 measures, and each drop evaporates 7 to 14.
+- When the person starts on top, a majority costs at least a fifth of the water. When they start lower, waiting is worth at least 6 measures to them.
 - A person who's left above watches the computers finish the day. Whoever is alone on the last ledge takes what's left without being asked.
 - Hints cost no water, but the week's summary counts the steps that were shown. They never show the step for the ledge that the water is on.
 - Capitals, commas, colons and equals signs in shares don't matter, and any start of a name will do. If the person names their own share (`you` or `me`), the shares have to add up as typed.

@@ -39,9 +39,11 @@ pub fn deal(seed: Int, weekday: Weekday) -> Day {
     2 * ledge.votes < result.dawn.ledges.sum(each => each.votes)
   }
 
-  // An offer misses what waiting is worth by 1 to 3 measures, and the person's vote decides it.
+  // Waiting is worth 6 measures or more, an offer misses that by 1 to 3, and the person's vote
+  // decides it.
   claim if result.offer() is some(offer) {
-    1 <= (offer[weekday.seat] - reasoning.expectations(result.dawn)[weekday.seat]).abs() <= 3
+    reasoning.expectations(result.dawn)[weekday.seat] >= 6
+      and 1 <= (offer[weekday.seat] - reasoning.expectations(result.dawn)[weekday.seat]).abs() <= 3
       and not Turn(result.dawn, offer, false).is_passed()
   }
 
@@ -96,6 +98,7 @@ fn day_to_vote(cliff: Cliff, margin: Int) -> Day? {
   claim if result is some(day) {
     day.offer() is some(offer)
       and cliff.seat_of(:you) is some(seat)
+      and reasoning.expectations(cliff)[seat] >= min_stake
       and offer[seat] == reasoning.expectations(cliff)[seat] + margin
       and not Turn(cliff, offer, false).is_passed()
   }

@@ -1,3 +1,5 @@
+import ./plain
+
 test "a seed repeats its days" (seed: Int, weekday: Weekday) {
   expect deal(seed, weekday).dawn == deal(seed, weekday).dawn
   expect deal(seed, weekday).offer() == deal(seed, weekday).offer()
@@ -44,6 +46,18 @@ test "every day has water to win, and a way to lose it" (seed: Int, weekday: Wee
     var greedy = copy day
     greedy.propose([day.dawn.water()] + List.filled(weekday.gardeners - 1, 0))
     expect greedy.winnings() == 0
+  }
+}
+
+test "a majority costs at least a fifth of the water, and a voter has 6 measures at stake" {
+  weekday = each(Weekday.all)
+  for seed in 0..100 {
+    ledges = deal(seed, weekday).dawn.ledges
+    if weekday.seat == 0 {
+      expect 5 * plain.best(ledges)[0] <= 4 * ledges[0].water
+    } else {
+      expect plain.waiting(ledges)[weekday.seat] >= 6
+    }
   }
 }
 

@@ -133,7 +133,8 @@ test "the next day waits until the person is ready, and Sunday is the last" {
   var game = Game(7, :saturday)
   _ = game.hear("yes")
   expect game.hear("yes") fails Refusal { advice: "Today's water has been shared." }
-  expect game.hear("").has("=== Sunday ===")
+  expect game.prompt() == "> Press Enter for the next day, or type quit."
+  expect game.hear(each("", "next")).has("=== Sunday ===")
   _ = game.hear("keep")
   expect game.is_over()
 }
@@ -159,6 +160,12 @@ test "hints from higher up don't give away a lower ledge's answer" {
     "  Dill              15    -    15",
     "The bottom row is what each expects from waiting. A vote costs 1 more.",
   ]
+}
+
+test "a voter's last hint is about waiting, and not about buying votes" {
+  var game = Game(7, :tuesday)
+  _ = game.hear("hint")
+  expect game.hear("hint").last() == "The bottom row is what each can expect if the water falls."
 }
 
 test "a line that isn't text is refused" {

@@ -26,4 +26,13 @@ test "each day's plant grows with its water" {
     """
 }
 
+test growth {
+  12, 12 => :blooming
+  11, 12 => :budding
+  9, 12  => :budding
+  8, 12  => :sprouting
+  1, 12  => :sprouting
+  0, 12  => :bare
+}
+
 test "there's no garden before a day is finished" { expect ledger([]).is_empty() }

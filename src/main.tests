@@ -20,6 +20,15 @@ test "the end of the input ends the game" with scenarios {
   })
 }
 
+test "each run deals a fresh week, and its seed plays that week again" with scenarios {
+  with_game(() => {
+    weeks = List.filled_by(3, _ => run_command("", input: "").stdout)
+    expect Set.of(weeks).size > 1
+    (_, some(ending)) = weeks[0].cut_text("--seed ") else panic("the seed is shown")
+    expect run_command("--seed {ending.trim_suffix(".\n")}", input: "").stdout == weeks[0]
+  })
+}
+
 test "a day that's left unfinished isn't counted" with scenarios {
   with_game(() => {
     run = run_command("--seed 7", input: "hint\ndill 12\n\n" + each("quit\n", ""))

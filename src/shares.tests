@@ -43,6 +43,13 @@ test "other lines aren't shares" {
   ) fails Mistake.not_shares
 }
 
+test "each mistake is explained with the figures of the ledge that the water is on" {
+  cliff = cliff_of([1, 2, 2, 2], [40, 30, 20, 10], seat: 1).below()
+  expect Mistake.over_the_water.advice(cliff) == "There are only 30 measures to share."
+  expect Mistake.wrong_count.advice(cliff).starts_with("Without names, give 3 numbers")
+  expect Mistake.named_twice(:dill).advice(cliff) == "That gives two shares to one gardener: Dill."
+}
+
 test "any division can be typed, with names or without" (sketch: Sketch, gifts: [Measures; 6]) {
   cliff = sketch.cliff(seat: 0)
   var shares: List<Measures> = [cliff.water()], named = "keep"
