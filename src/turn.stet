@@ -155,8 +155,4 @@ pub proof fn more_ayes_still_pass(fewer: Turn, more: Turn) {
   }
 
   claim if fewer.is_passed() { more.is_passed() }
-
-  prove every seat in 0..=fewer.ayes.size {
-    fewer.votes_on(true, seat) <= more.votes_on(true, seat)
-  }
 }

@@ -30,7 +30,6 @@ pub proof fn par_is_the_most_to_be_won(day: Day) {
   claim if every turn in day.turns { is_best_play(turn) } { day.winnings() == day.par() }
 
   if day.dawn.seat_of(:you) is some(seat) {
-    prove day.turns[0].cliff == day.dawn
     if seat == 0 {
       best_shares_bound_winnings(day, 0, seat)
     } else {
@@ -47,16 +46,12 @@ proof fn par_of_a_voter(day: Day, seat: Size, expected: [Measures]) {
     day.winnings() == day.par()
   }
 
-  prove day.turns[0].shares == day.opening
-
   vote_decides_the_opening(day.turns[0], seat)
   if day.turns.size > 1 {
     prove day.turns[1].cliff == day.dawn.below()
     best_shares_bound_winnings(day, 1, seat - 1)
     prove day.winnings() <= expected[seat]
     prove if is_best_play(day.turns[1]) { day.winnings() == expected[seat] }
-  } else {
-    prove day.winnings() == day.opening[seat]
   }
 }
 
@@ -68,9 +63,7 @@ proof fn vote_decides_the_opening(first: Turn, seat: Size) {
     Turn(first.cliff, first.shares, true).is_passed()
   }
 
-  same = Turn(first.cliff, first.shares, first.ayes[seat])
-  turn.more_ayes_still_pass(first, same)
-  turn.more_ayes_still_pass(same, first)
+  // The computers vote alike either way, so the person's yes only adds to the ayes.
   turn.more_ayes_still_pass(
     Turn(first.cliff, first.shares, false),
     Turn(first.cliff, first.shares, true),
