@@ -35,22 +35,42 @@ and you keep 29.
 | `cliff`, `rules`, `quit` | see the cliff or the rules again, or stop |
 
 ## What's proved
-- Every proposal that's voted on has a whole, nonnegative share for each gardener in reach and
-  nobody else, and they add up to exactly the water remaining.
-- Just the gardeners in reach vote, and a proposal passes just when more than half of their votes
-  are for it.
-- On another's proposal, a computer gardener accepts more than it expects from waiting, and refuses
-  anything else.
-- The water falls only after a rejection, by one ledge, and never off the last.
-- The best shares for a ledge pass, and no shares that pass leave their proposer more, if everyone
-  votes as a computer does. The deal that the review calls cheapest leaves just that much, and is
-  either those shares or the proposal that did pass.
-- A line that the game refuses changes nothing.
+These hold on every cliff and for every way to play, whenever the code returns an answer.
+
+- **Shares.** Every proposal that's voted on has a whole, nonnegative share for each gardener in
+  reach and nobody else, and they add up to exactly the water remaining.
+- **Votes.** Just the gardeners in reach vote, and a proposal passes just when more than half of
+  their votes are for it. On another's proposal, a computer gardener accepts more than it expects
+  from waiting, and refuses anything else.
+- **Your moves.** `yes`, `y` and `accept` count for the shares on offer, `no`, `n` and `reject`
+  count against them, and no other word casts a vote. The day makes no move for you, unless you're
+  alone on the last ledge. `hint` and `cliff` cost no water, and a line that the game refuses
+  changes nothing. Trimming your line, ignoring its capitals and reading shares as you meant them
+  are only tested.
+- **Falls.** The water falls only after a rejection, by one ledge, and never off the last. So every
+  day ends with the water shared, after no more proposals than it has ledges.
+- **Computers' proposals.** A computer can always afford a majority, and below the top ledge it
+  proposes the best shares. Those pass, and no shares that pass leave their proposer more, if
+  everyone votes as a computer does. Which of two equally cheap majorities it picks is only tested.
+- **Waiting.** After any fall, the next proposal passes and pays each gardener just what it expected
+  from waiting, if you make the move that a computer would. That includes its pick between equally
+  cheap majorities (see NOTES.md).
+- **The day's best.** You win your share of the proposal that passed, or nothing if you were left
+  above. No play wins more than the day's "best", and following the backward reasoning wins just
+  that. Copying those two figures to the screen and the summary is only tested.
+- **The review.** If everyone holds out for their price, the deal that it calls cheapest passes, and
+  none that passes leaves the proposer more. Its table and sentences are only tested.
+- **Dealing.** On a dealt cliff nobody has half of the votes, the last ledge gets 8 to 20 measures,
+  and each drop evaporates 7 to 14. If you start below the top, waiting is worth at least 6 measures
+  to you, the first offer misses that by 1 to 3, and your vote decides it. That dealing always finds
+  such a cliff is only tested.
 
 ## What's only tested, or checked as it runs
-- Tested: that what a gardener expects from waiting is what it then gets, that no play wins more
-  than the day's "best", and that every week can be played to that score.
-- Tested: that your line is read as you meant it, that the screens and the review's sentences show
-  the right figures, and that dealing always finds a cliff worth playing.
-- Checked on every call: that each ledge has less water than the one above, and that a computer can
-  afford a majority.
+- Tested against a plain version of the rules (src/plain.tests and src/referee.tests): the backward
+  reasoning, the figures in each scene, vote and hint however far the water has fallen, that each
+  vote you had a part in gets its review, and what that review says.
+- Tested in other ways: the layout of the screens, the week's summary, the command line, that a seed
+  repeats its week, that a majority costs at least a fifth of the water when you start on top, and
+  that no line crashes the game.
+- Checked whenever a cliff is made: that each ledge has less water than the one above, and that
+  nobody stands on two ledges. The proofs rely on both.
