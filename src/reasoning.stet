@@ -52,7 +52,19 @@ pub fn best_shares(cliff: Cliff) -> List<Measures> {
   decreases cliff.ledges.size
 
   waiting: List<Measures> = if cliff.is_last_ledge() { [] } else { best_shares(cliff.below()) }
+
+  // Buying every vote would cost the next ledge's water and one more each, which a drop covers.
+  proof prices_add_up(sellers(cliff, waiting), waiting)
+  prove waiting.sum() + waiting.size <= cliff.water()
   outbid(cliff, waiting) else panic("a drop evaporates enough to outbid the next ledge")
+}
+
+proof fn prices_add_up(sellers: [Seller], waiting: [Measures]) {
+  require sellers.size == waiting.size
+  require every at, seller in sellers { seller.price == waiting[at] + 1 }
+  claim sellers.sum(seller => seller.price) == waiting.sum() + waiting.size
+
+  if sellers.size > 0 { prices_add_up(sellers[1..], waiting[1..]) }
 }
 
 // Returns what each gardener in reach expects from waiting. The proposer would be left above.
