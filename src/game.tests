@@ -70,6 +70,18 @@ test "each vote is reviewed, however far below the proposer the person stood" {
   expect reply.last() == "You carry home 0 measures. The best play wins 9."
 }
 
+test "overpaying one of two equally cheap gardeners isn't taken for buying the wrong one" {
+  // Briar and Elder each make a majority with you, and each costs 13.
+  var game = Game(10, :monday)
+  reply = game.hear("elder 14")
+  expect reply.last_items(5)[..3] == [
+    "Elder could have been won over for 13, which is 1 less.",
+    "At these prices, the cheapest majority was with Elder.",
+    "It costs 13, and leaves you 23.",
+  ]
+  expect not reply.any(line => line.starts_with("Briar could have been won over"))
+}
+
 test "the summary counts each step that a hint showed once, on its own day" {
   var game = Game(7, :monday)
   for line in ["hint", "hint", "hint", "dill 12", "", "hint", "no", "hint", "dill 16", "", "keep"] {
