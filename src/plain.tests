@@ -16,9 +16,12 @@ pub fn waiting(ledges: [Ledge]) -> List<Measures> {
   if ledges.size == 1 { [0] } else { [0] + best(ledges[1..]) }
 }
 
+// Returns the shares that a computer proposes.
+pub fn best(ledges: [Ledge]) -> List<Measures> { cheapest_deals(ledges)[0] }
+
 // Tries every coalition. A nearer gardener is a higher bit, so of two that cost the same, the one
 // with the nearest gardener that the other lacks comes first.
-pub fn best(ledges: [Ledge]) -> List<Measures> {
+pub fn cheapest_deals(ledges: [Ledge]) -> List<List<Measures>> {
   expected = waiting(ledges)
   var passing = List<List<Measures>>()
   for coalition in reverse 0..(1 << (ledges.size - 1)) {
@@ -35,7 +38,8 @@ pub fn best(ledges: [Ledge]) -> List<Measures> {
     }
   }
 
-  passing.min_by(shares => -shares[0]) else panic("no coalition can be afforded")
+  most = passing.map(shares => shares[0]).max() else panic("no coalition can be afforded")
+  passing.filter(shares => shares[0] == most)
 }
 
 // A proposal to the gardeners on `ledges`, and the person's vote if they're below its proposer.

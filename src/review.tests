@@ -1,4 +1,4 @@
-import ./cliff { Cliff }
+import ./cliff { Cliff, Votes }
 import ./helpers { Sketch, cliff_of, shares_from, squeezed }
 import ./plain { Ballot }
 
@@ -102,6 +102,11 @@ fn plain_remark(gardener: Gardener, offered: Int, asked: Int, due: Int) -> List<
   ["{won_over}, which is {offered - due} less."]
 }
 
+// Returns how many measures go to the same gardener in both.
+fn in_common(one: [Measures], other: [Measures]) -> Int {
+  List.filled_by(one.size, seat => Int(min(one[seat], other[seat]))).sum()
+}
+
 // Holds a review's figures and verdicts against the plain rules.
 fn check_review(cliff: Cliff, shares: [Measures], you_accept: Bool) {
   ledges = cliff.ledges
@@ -115,14 +120,12 @@ fn check_review(cliff: Cliff, shares: [Measures], you_accept: Bool) {
     "{ledges[0].gardener.title} needed {if needed > 0 { "{needed}" } else { "no" }} vote"
   )
 
-  // Another majority counts as the cheapest if it cost the same, and passed at everyone's price.
-  your_seat = ledges.find_where(ledge => ledge.gardener == :you)
-  is_sold_short =
-    your_seat is some(seat) and seat > 0 and you_accept and shares[seat] <= waiting[seat]
-  is_as_cheap = shares == best or (shares[0] == best[0] and ballot.passes() and not is_sold_short)
+  // Any of the cheapest deals will do, so shares are held against the one that they come nearest.
+  deals = plain.cheapest_deals(ledges)
+  is_as_cheap = deals.any(deal => deal == shares)
   expect lines.has("No majority was cheaper.") == is_as_cheap
 
-  cheapest = if is_as_cheap { shares } else { best }
+  cheapest = deals.min_by(deal => -in_common(deal, shares)) else panic("there's a cheapest deal")
   for seat in 1..ledges.size {
     figures = "{waiting[seat]} {waiting[seat] + 1} {shares[seat]} {cheapest[seat]}"
     expect lines[seat + 1] == "{ledges[seat].gardener.title} {ledges[seat].votes} {figures}"
@@ -146,7 +149,7 @@ fn check_review(cliff: Cliff, shares: [Measures], you_accept: Bool) {
     expect lines.has("It costs {cost}, and leaves {whom(ledges[0].gardener)} {best[0]}.")
   }
 
-  if your_seat is some(seat) and seat > 0 {
+  if ledges.find_where(ledge => ledge.gardener == :you) is some(seat) and seat > 0 {
     other = Ballot { ..ballot, you_accept: not you_accept }
     won = if ballot.passes() { shares[seat] } else { waiting[seat] }
     forgone = if other.passes() { shares[seat] } else { waiting[seat] }
@@ -186,6 +189,25 @@ test "on a tall cliff, each gardener's offer is held against its own price" {
       var shares: List<Measures> = [60 - gift, 0, 0, 0, 0, 0]
       shares[seat] = gift
       check_review(cliff, shares, true)
+    }
+  }
+}
+
+test "whoever picks a cheapest majority isn't told to pick another, whatever they pay it" {
+  // With few votes and even drops, many majorities cost the same.
+  votes: List<Votes> = List.filled_by(5, _ => each(1, 2))
+  cliff = cliff_of(votes, [30, 24, 18, 12, 6], seat: 0)
+  for deal in plain.cheapest_deals(cliff.ledges) {
+    for seat in 1..5 {
+      if deal[seat] == 0 { continue }
+      for gift in 1..=deal[seat] + deal[0] {
+        var shares = copy deal
+        shares[seat] = gift
+        shares[0] += deal[seat] - gift
+        lines = review(Turn(cliff, shares, true))
+        expect not lines.any(line => line.contains("no part of") or line.contains("got no offer"))
+        check_review(cliff, shares, true)
+      }
     }
   }
 }
