@@ -16,7 +16,7 @@
 7. A line that the game can't use changes nothing.
 
 ## Other rules
-- Between equally cheap majorities, a computer picks the one with the nearest gardener that the other lacks. The review accepts any of them from the person.
+- Between equally cheap majorities, a computer picks the one with the nearest gardener that the other lacks. The review holds a proposal against whichever of them has the most water in common with it, so the person is never faulted for picking one over another.
 - Computers expect the person to play their best lower down, and to refuse an offer that only equals waiting.
 - The person starts on the top ledge on Monday, Wednesday, Friday and Sunday. On the other days their vote decides the first proposal.
 - Each gardener has 1 to 6 votes, and nobody starts a day with half of them. The last ledge gets 8 to 20 measures, and each drop evaporates 7 to 14.

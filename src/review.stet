@@ -1,5 +1,5 @@
 // Looks back on a proposal: what each vote really cost, and who could have been won more cheaply.
-import ./cliff { Gardener, Measures }
+import ./cliff { Cliff, Gardener, Measures }
 import ./reasoning { accepts, best_shares, expectations, price }
 import ./turn { Turn }
 import ./wording { columns, listed, votes, whom }
@@ -13,25 +13,54 @@ pub fn review(turn: Turn) -> List<Text> {
 }
 
 // Returns the shares that the proposal is held against. Several majorities may be equally cheap,
-// and if the proposer found one, that's the one.
+// and then it's the one that the proposal came nearest to buying.
 fn cheapest_deal(turn: Turn) -> List<Measures> {
   claim turn.cliff.is_divided_by(result) and result[0] == best_shares(turn.cliff)[0]
   claim result == best_shares(turn.cliff)
-    or (result == turn.shares and turn.is_passed() and held_out(turn, expectations(turn.cliff)))
+    or (holding_out(turn.cliff, result) returns _ and holding_out(turn.cliff, result).is_passed())
 
-  best = best_shares(turn.cliff)
-  if turn.is_passed() and turn.shares[0] == best[0] and not sold_short(turn) {
-    turn.shares
-  } else {
-    best
+  cliff = turn.cliff
+  best = best_shares(cliff)
+  var nearest = copy best
+  for payments in exact_payments(expectations(cliff)[1..]) {
+    deal = [best[0]] + payments
+    if cliff.is_divided_by(deal)
+        and holding_out(cliff, deal).is_passed()
+        and distance(deal, turn.shares) < distance(nearest, turn.shares) {
+      nearest = deal
+    }
   }
+
+  nearest
 }
 
-// Says whether all who voted for the shares were offered more than they expected from waiting.
-spec fn held_out(turn: Turn, expected: [Measures]) -> Bool {
-  expected.size == turn.shares.size and every seat in 1..turn.shares.size {
-    if turn.ayes[seat] { turn.shares[seat] > expected[seat] }
+// Returns every way to pay gardeners who expect `waiting` their exact price or nothing.
+fn exact_payments(waiting: [Measures]) -> List<List<Measures>> {
+  var all: List<List<Measures>> = [[]]
+  for expected in waiting {
+    all = all.flat_map(paid => [paid + [price(expected)], paid + [0]])
   }
+
+  all
+}
+
+// Returns how the vote on these shares goes if everyone holds out for their price.
+fn holding_out(cliff: Cliff, shares: [Measures]) -> Turn {
+  require cliff.is_divided_by(shares)
+  claim result.cliff == cliff and result.shares == shares
+  claim every seat in 1..shares.size {
+    result.ayes[seat] == (shares[seat] > expectations(cliff)[seat])
+  }
+
+  you_accept =
+    cliff.seat_of(:you) is some(seat) and accepts(shares[seat], expectations(cliff)[seat])
+  Turn(cliff, shares, you_accept)
+}
+
+fn distance(one: [Measures], other: [Measures]) -> Int {
+  var total = 0
+  for seat, share in one { total += (share - other[seat]).abs() }
+  total
 }
 
 // The deal that the review calls cheapest passes, and none that passes leaves the proposer more.
@@ -51,21 +80,11 @@ pub proof fn the_cheapest_deal_is_honest(
   claim if trial.is_passed() { trial.shares[0] <= cheapest[0] }
 
   turn.best_shares_are_best(trial, expected, best)
-  if trial.shares == reviewed.shares and held_out(reviewed, expected) {
-    turn.more_ayes_still_pass(reviewed, trial)
+  if trial.shares == cheapest {
+    if holding_out(reviewed.cliff, cheapest_deal(reviewed)) returns vote {
+      turn.more_ayes_still_pass(vote, trial)
+    }
   }
-}
-
-// Says whether anyone voted for less than their price, as only the person can.
-fn sold_short(turn: Turn) -> Bool {
-  claim result == not held_out(turn, expectations(turn.cliff))
-
-  expected = expectations(turn.cliff)
-  for seat in 1..turn.shares.size {
-    if turn.ayes[seat] and not accepts(turn.shares[seat], expected[seat]) { return true }
-  }
-
-  false
 }
 
 fn heading(turn: Turn) -> Text {

@@ -1,4 +1,4 @@
-import ./cliff { Cliff, Votes }
+import ./cliff { Votes }
 import ./helpers { Sketch, cliff_of, shares_from, squeezed }
 import ./plain { Ballot }
 
