@@ -82,6 +82,14 @@ test "overpaying one of two equally cheap gardeners isn't taken for buying the w
   expect not reply.any(line => line.starts_with("Briar could have been won over"))
 }
 
+test "a gardener who was overpaid is named, even if another was cheaper still" {
+  // Dill costs 10 and Elder 22.
+  var game = Game(7, :monday)
+  reply = game.hear("elder 30")
+  expect reply.has("Elder could have been won over for 22, which is 8 less.")
+  expect reply.has("Paying Elder 30 was no part of the cheapest deal.")
+}
+
 test "the summary counts each step that a hint showed once, on its own day" {
   var game = Game(7, :monday)
   for line in ["hint", "hint", "hint", "dill 12", "", "hint", "no", "hint", "dill 16", "", "keep"] {
