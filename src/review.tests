@@ -87,7 +87,7 @@ test "of every division, just the best that pass draw no complaint" {
 }
 
 // `due` is what the cheapest deal pays this gardener.
-fn plain_remark(gardener: Gardener, offered: Int, asked: Int, due: Int) -> List<Text> {
+fn plain_remarks(gardener: Gardener, offered: Int, asked: Int, due: Int) -> List<Text> {
   if offered == due { return [] }
   won_over = "{gardener.title} could have been won over for {asked}"
   if offered == 0 { return ["{won_over}, but got no offer."] }
@@ -95,11 +95,13 @@ fn plain_remark(gardener: Gardener, offered: Int, asked: Int, due: Int) -> List<
     return ["{offered} was too little for {whom(gardener)}, at a price of {asked}."]
   }
 
+  var remarks = List<Text>()
+  if offered > asked { remarks.push("{won_over}, which is {offered - asked} less.") }
   if due == 0 {
-    return ["Paying {whom(gardener)} {offered} was no part of the cheapest deal."]
+    remarks.push("Paying {whom(gardener)} {offered} was no part of the cheapest deal.")
   }
 
-  ["{won_over}, which is {offered - due} less."]
+  remarks
 }
 
 // Returns how many measures go to the same gardener in both.
@@ -131,9 +133,18 @@ fn check_review(cliff: Cliff, shares: [Measures], you_accept: Bool) {
     expect lines[seat + 1] == "{ledges[seat].gardener.title} {ledges[seat].votes} {figures}"
   }
 
+  // A gardener is said to cost less just when it would have accepted less than it was offered.
+  for seat in 1..ledges.size {
+    is_named = lines.any(line => {
+      line.starts_with("{ledges[seat].gardener.title} could have been") and line.ends_with(" less.")
+    })
+
+    expect is_named == (shares[seat] - 1 > waiting[seat])
+  }
+
   var remarks = List<Text>()
   for seat in 1..ledges.size {
-    remarks += plain_remark(ledges[seat].gardener, shares[seat], waiting[seat] + 1, cheapest[seat])
+    remarks += plain_remarks(ledges[seat].gardener, shares[seat], waiting[seat] + 1, cheapest[seat])
   }
 
   // They follow the table, and nothing else is said about one gardener.
