@@ -120,9 +120,7 @@ fn verdict_on_shares(turn: Turn, cheapest: [Measures]) -> List<Text> {
     gardener = turn.cliff.ledges[seat].gardener
     is_needed = cheapest[seat] > 0
     if is_needed { bought.push(whom(gardener)) }
-    if remark(gardener, turn.shares[seat], price(expected[seat]), is_needed) is some(line) {
-      lines.push(line)
-    }
+    lines += remarks(gardener, turn.shares[seat], price(expected[seat]), is_needed)
   }
 
   proposer = turn.cliff.proposer()
@@ -137,19 +135,22 @@ fn verdict_on_shares(turn: Turn, cheapest: [Measures]) -> List<Text> {
 }
 
 // `is_needed` says whether the gardener is in the cheapest majority.
-fn remark(gardener: Gardener, offered: Measures, asked: Measures, is_needed: Bool) -> Text? {
-  name = gardener.title
-  if offered > asked and is_needed {
-    "{name} could have been won over for {asked}, which is {offered - asked} less."
-  } else if offered >= asked and not is_needed {
-    "Paying {whom(gardener)} {offered} was no part of the cheapest deal."
+fn remarks(gardener: Gardener, offered: Measures, asked: Measures, is_needed: Bool) -> List<Text> {
+  won_over = "{gardener.title} could have been won over for {asked}"
+  var lines = List<Text>()
+  if offered > asked {
+    lines.push("{won_over}, which is {offered - asked} less.")
   } else if 0 < offered < asked {
-    "{offered} was too little for {whom(gardener)}, at a price of {asked}."
+    lines.push("{offered} was too little for {whom(gardener)}, at a price of {asked}.")
   } else if offered == 0 and is_needed {
-    "{name} could have been won over for {asked}, but got no offer."
-  } else {
-    none
+    lines.push("{won_over}, but got no offer.")
   }
+
+  if offered >= asked and not is_needed {
+    lines.push("Paying {whom(gardener)} {offered} was no part of the cheapest deal.")
+  }
+
+  lines
 }
 
 // Judges the person's vote, if they had one.
