@@ -137,6 +137,13 @@ test "a vote isn't taken for a proposal" {
   expect game.hear(each("yes", "y", "no", "n", "", "next")) fails Refusal { .. }
 }
 
+test "no mistake in the shares is taken for a proposal" {
+  var game = Game(7, :monday)
+  line = each("dill", "dill 1.5", "dill 100", "aster 1", "dill 1 dill 2", "29 10", "29 10 1")
+  expect game.hear(line) fails Refusal { .. }
+  expect game.day.turns.is_empty()
+}
+
 test "the rules, the cliff and a hint make no move" {
   var game = Game(7, each(Weekday.monday, Weekday.tuesday))
   expect not game.hear(each("rules", "help", "?", "cliff", "hint")).is_empty()

@@ -1,4 +1,4 @@
-import ./cliff { Votes }
+import ./cliff { Ledge, Votes }
 import ./helpers { Sketch, cliff_of, shares_from, squeezed }
 import ./plain { Ballot }
 
@@ -104,6 +104,23 @@ fn plain_remarks(gardener: Gardener, offered: Int, asked: Int, due: Int) -> List
   remarks
 }
 
+fn plain_summary(ledges: [Ledge], deal: [Measures]) -> List<Text> {
+  proposer = ledges[0].gardener
+  var paid = List<Text>()
+  for seat in 1..ledges.size {
+    if deal[seat] != 0 { paid.push(whom(ledges[seat].gardener)) }
+  }
+
+  if paid.is_empty() {
+    return ["{proposer.title} could have kept all {ledges[0].water}."]
+  }
+
+  [
+    "At these prices, the cheapest majority was with {listed(paid)}.",
+    "It costs {deal[1..].sum()}, and leaves {whom(proposer)} {deal[0]}.",
+  ]
+}
+
 // Returns how many measures go to the same gardener in both.
 fn in_common(one: [Measures], other: [Measures]) -> Int {
   List.filled_by(one.size, seat => Int(min(one[seat], other[seat]))).sum()
@@ -114,7 +131,6 @@ fn check_review(cliff: Cliff, shares: [Measures], you_accept: Bool) {
   ledges = cliff.ledges
   ballot = Ballot { ledges, shares, you_accept }
   waiting = plain.waiting(ledges)
-  best = plain.best(ledges)
   lines = squeezed(review(Turn(cliff, shares, you_accept)))
 
   needed = plain.votes_to_pass(ledges) - ledges[0].votes
@@ -147,17 +163,10 @@ fn check_review(cliff: Cliff, shares: [Measures], you_accept: Bool) {
     remarks += plain_remarks(ledges[seat].gardener, shares[seat], waiting[seat] + 1, cheapest[seat])
   }
 
-  // They follow the table, and nothing else is said about one gardener.
+  // They follow the table, and then comes the deal that the table calls cheapest.
   if not is_as_cheap {
-    after_table = lines[ledges.size + 1..]
-    expect after_table[..remarks.size] == remarks
-    next = after_table[remarks.size]
-    expect next.starts_with("At these prices") or next.ends_with("could have kept all {best[0]}.")
-  }
-
-  cost = ledges[0].water - best[0]
-  if not is_as_cheap and cost > 0 {
-    expect lines.has("It costs {cost}, and leaves {whom(ledges[0].gardener)} {best[0]}.")
+    verdict = remarks + plain_summary(ledges, cheapest)
+    expect lines[ledges.size + 1..].first_items(verdict.size) == verdict
   }
 
   if ledges.find_where(ledge => ledge.gardener == :you) is some(seat) and seat > 0 {
