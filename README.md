@@ -43,10 +43,10 @@ These hold on every cliff and for every way to play, whenever the code returns a
   their votes are for it. On another's proposal, a computer gardener accepts more than it expects
   from waiting, and refuses anything else.
 - **Your moves.** `yes`, `y` and `accept` count for the shares on offer, `no`, `n` and `reject`
-  count against them, and no other word casts a vote. The day makes no move for you, unless you're
-  alone on the last ledge. `hint` and `cliff` cost no water, and a line that the game refuses
-  changes nothing. Trimming your line, ignoring its capitals and reading shares as you meant them
-  are only tested.
+  count against them, and no other line casts a vote. A line makes one move at most, and the game
+  makes none for you, unless you're alone on the last ledge. `hint`, `cliff` and `rules` cost no
+  water, and a line that the game refuses changes nothing. Trimming your line, ignoring its
+  capitals, and which lines are read as which shares are only tested.
 - **Falls.** The water falls only after a rejection, by one ledge, and never off the last. So every
   day ends with the water shared, after no more proposals than it has ledges.
 - **Computers' proposals.** A computer can always afford a majority, and below the top ledge it

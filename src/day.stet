@@ -40,7 +40,7 @@ spec fn Day.has_played_on(self, first: Int) -> Bool {
 }
 
 // Says whether this is the day `before`, after exactly one move by the person.
-spec fn Day.is_a_move_after(self, before: Day) -> Bool {
+pub spec fn Day.is_a_move_after(self, before: Day) -> Bool {
   @dawn == before.dawn
     and @opening == before.opening
     and @turns.size > before.turns.size

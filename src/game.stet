@@ -21,6 +21,8 @@ pub type Game {
 pub data Refusal { advice: Text }
 
 pub fn Game.new(seed: Int, weekday: Weekday) -> Game {
+  claim result.day.turns.is_empty()
+
   Game { seed, weekday, day: deal(seed, weekday) }
 }
 
@@ -50,8 +52,27 @@ pub fn Game.hear(edit self, line: [u8]) -> List<Text> {
   require not @is_over()
   claim if fails { identical(self, old self) }
 
-  text = line.utf8() else fail Refusal { advice: "That line isn't text that I can read." }
-  request = text.trim().lower_ascii()
+  // A line makes one move at most, and a new day starts with none made.
+  claim identical(@day, old @day)
+    or if (old @day).is_over() { @day.turns.is_empty() } else { @day.is_a_move_after(old @day) }
+
+  // Looking and hints cost no water.
+  claim if not (old @day).is_over() and request_in(line) is some("cliff" | "hint" | "rules") {
+    succeeds and identical(@day, old @day)
+  }
+
+  // A yes is counted for the offer and a no against it, and no other line casts a vote.
+  claim if not (old @day).is_over()
+      and (old @day).offer() is not none
+      and (old @day).cliff().seat_of(:you) is some(seat) {
+    match request_in(line) {
+      some("yes" | "y" | "accept") => succeeds and @day.turns[(old @day).turns.size].ayes[seat]
+      some("no" | "n" | "reject") => succeeds and not @day.turns[(old @day).turns.size].ayes[seat]
+      else => identical(@day, old @day)
+    }
+  }
+
+  request = request_in(line) else fail Refusal { advice: "That line isn't text that I can read." }
   match request {
     "quit" | "q" | "exit" => {
       @has_quit = true
@@ -61,6 +82,9 @@ pub fn Game.hear(edit self, line: [u8]) -> List<Text> {
     else => if @day.is_over() { @rest(request) } else { @play(request) }
   }
 }
+
+// Returns none if the line isn't text.
+fn request_in(line: [u8]) -> Text? { (try line.utf8()).trim().lower_ascii() }
 
 fn Game.rest(edit self, request: Str) -> List<Text> {
   if request is not "" | "next" { fail Refusal { advice: "Today's water has been shared." } }
@@ -72,18 +96,6 @@ fn Game.rest(edit self, request: Str) -> List<Text> {
 
 fn Game.play(edit self, request: Str) -> List<Text> {
   require not @day.is_over()
-
-  // Looking and hints cost no water.
-  claim if request is "cliff" | "hint" { succeeds and identical(@day, old @day) }
-
-  // A yes is counted for the offer and a no against it, and no other line casts a vote.
-  claim if (old @day).offer() is not none and (old @day).cliff().seat_of(:you) is some(seat) {
-    match request {
-      "yes" | "y" | "accept" => succeeds and @day.turns[(old @day).turns.size].ayes[seat]
-      "no" | "n" | "reject" => succeeds and not @day.turns[(old @day).turns.size].ayes[seat]
-      else => identical(@day, old @day)
-    }
-  }
 
   if request == "cliff" { return @scene() }
   if request == "hint" { return @hint() }
