@@ -107,7 +107,7 @@ fn day_to_vote(cliff: Cliff, margin: Int) -> Day? {
     if Turn(cliff, offer, true) returns accepted { accepted.is_passed() }
   }
 
-  seat = try cliff.seat_of(:you)
+  seat = cliff.seat_of(:you) else panic("the person is on every cliff that is drawn")
   var guessed = reasoning.expectations(cliff)
   if guessed[seat] < min_stake { return none }
   guessed[seat] += margin - 1
