@@ -4,7 +4,7 @@
 - **What does a computer gardener do when it's offered exactly what it expects?** The spec gives only "more" and "less". Here it refuses, so its price is one measure more than it expects. A proposer always votes for its own shares.
 - **Does half of the votes make a majority?** Here it doesn't: a tie sends the water down.
 - **Must a computer's proposal be perfect?** If they all were, a person would only ever be offered their exact price or nothing, and voting would take no thought. So on the top ledge, and only there, a computer guesses at the person's price, and offers 1 to 3 measures more or less than waiting is worth. Nobody's expectations depend on the top ledge, so they all stay exact.
-- **What should a gardener expect if the person will have two equally cheap majorities to pick from?** Here it expects the one that a computer would pick, and that's what "their best" means in rule 4. A person who picks the other wins just as much, but then some computers get more than they expected, and some less.
+- **What should a gardener expect if the person will have two equally cheap majorities to pick from?** Here it expects the one that a computer would pick, and that's what "their best" means in rule 4. A person who picks the other wins just as much, but then some computers get more than they expected, and some less. That takes a tie on the person's ledge after a fall, which about 1 Saturday in 100,000 has (`--seed 112815 --day saturday`, then `no` and `fern 16`). The alternative is never to deal such a cliff.
 
 ## Rules that must always hold
 1. Shares are whole measures, none is negative, and they add up to exactly the water remaining.
@@ -12,7 +12,7 @@
 3. A computer gardener always accepts more than it expects from waiting, and always refuses less.
 4. What a gardener expects from waiting is what it really gets if the water falls and everyone below plays their best.
 5. Each rejection drops the water by one ledge and leaves less of it, and every day ends with the water shared.
-6. The review is honest: the deal that it calls cheapest would have passed, and none that passes is cheaper, if everyone holds out for their price.
+6. The review is honest: the deal that it calls cheapest would have passed, and none that passes is cheaper, if everyone holds out for their price. It names everyone who would have accepted less than they were offered.
 7. A line that the game can't use changes nothing.
 
 ## Other rules

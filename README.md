@@ -59,7 +59,8 @@ These hold on every cliff and for every way to play, whenever the code returns a
   above. No play wins more than the day's "best", and following the backward reasoning wins just
   that. Copying those two figures to the screen and the summary is only tested.
 - **The review.** If everyone holds out for their price, the deal that it calls cheapest passes, and
-  none that passes leaves the proposer more. Its table and sentences are only tested.
+  none that passes leaves the proposer more. Which of several equally cheap deals it shows, its
+  table and its sentences are only tested.
 - **Dealing.** On a dealt cliff nobody has half of the votes, the last ledge gets 8 to 20 measures,
   and each drop evaporates 7 to 14. If you start below the top, waiting is worth at least 6 measures
   to you, the first offer misses that by 1 to 3, and your vote decides it. That dealing always finds
