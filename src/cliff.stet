@@ -11,16 +11,32 @@ pub const min_loss = max_gardeners
 pub type Votes = Int where 1 <= it <= max_votes
 pub type Measures = Int where 0 <= it <= max_water
 
-// `you` is the person at the keyboard. The others are played by the computer.
-pub table Gardener | title: Str {
-  you              | "You"
-  aster            | "Aster"
-  briar            | "Briar"
-  clover           | "Clover"
-  dill             | "Dill"
-  elder            | "Elder"
-  fern             | "Fern"
+// `you` is the lone person who plays a week. In a match, people have names as computers do.
+pub type Gardener = you | person(Text) | computer(Text)
+
+// Everyone who may turn up in a week.
+pub const week_gardeners: List<Gardener> = [
+  :you,
+  :computer("Aster"),
+  :computer("Briar"),
+  :computer("Clover"),
+  :computer("Dill"),
+  :computer("Elder"),
+  :computer("Fern"),
+]
+
+pub fn Gardener.is_person(self) -> Bool { self is not :computer(_) }
+
+// Returns the name as it's shown.
+pub fn Gardener.title(self) -> Str {
+  match self {
+    :you => "You"
+    :person(title) | :computer(title) => title
+  }
 }
+
+// Returns the name as it's compared with what people type.
+pub fn Gardener.name(self) -> Text { @title().lower_ascii() }
 
 // `water` is what's left of the waterfall when it reaches this ledge.
 pub data Ledge { gardener: Gardener, votes: Votes, water: Measures }

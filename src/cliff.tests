@@ -9,7 +9,7 @@ test "half of the votes isn't a majority" {
 test "a fall leaves the proposer out of reach, with their votes" {
   below = cliff_of([5, 1, 2], [30, 20, 10], seat: 0).below()
   expect below.seat_of(:you) is none
-  expect below.proposer() == :briar
+  expect below.proposer() == :computer("Briar")
   expect below.water() == 20
   expect below.majority() == 2
 }

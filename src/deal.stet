@@ -1,6 +1,6 @@
 // Deals the cliffs of a week. Most random cliffs are dull, so it draws until one is worth playing.
 import random
-import ./cliff { Cliff, Gardener, Ledge, Measures, max_votes }
+import ./cliff { Cliff, Gardener, Ledge, Measures, max_votes, week_gardeners }
 import ./day { Day }
 import ./reasoning
 import ./turn { Turn }
@@ -66,7 +66,8 @@ pub fn deal(seed: Int, weekday: Weekday) -> Day {
 fn draw_cliff(edit rng: random.Rng, weekday: Weekday) -> Cliff {
   claim suits(result, weekday)
 
-  var gardeners = rng.sample(Gardener.all[1..], weekday.gardeners - 1).sorted_by(g => Int(g))
+  var gardeners = rng.sample(week_gardeners[1..], weekday.gardeners - 1)
+  gardeners.sort_by(gardener => gardener.name())
   gardeners.insert(weekday.seat, :you)
 
   var ledges = List<Ledge>()

@@ -1,5 +1,5 @@
 // A week at the waterfall, as a conversation: a line comes in, and lines go out.
-import ./cliff { Measures }
+import ./cliff { Measures, week_gardeners }
 import ./day { Day }
 import ./deal { Weekday, deal }
 import ./harvest { Harvest, ledger }
@@ -43,7 +43,7 @@ pub fn Game.prompt(self) -> Text {
   if @day.is_over() { return "> Press Enter for the next day, or type quit." }
   cliff = @day.cliff()
   if @day.offer() is not none { return "> Do you accept? Type yes or no." }
-  example = "{cliff.ledges[cliff.ledges.size - 1].gardener.name} 5"
+  example = "{cliff.ledges[cliff.ledges.size - 1].gardener.name()} 5"
   "> Share out {measures(cliff.water())}, as in \"{example}\". You keep the rest."
 }
 
@@ -141,7 +141,9 @@ fn read_vote(request: Str) -> Bool {
 
 fn Game.read_proposal(self, request: Str) -> List<Measures> {
   cliff = @day.cliff()
-  read_shares(request, cliff) catch mistake { fail Refusal { advice: mistake.advice(cliff) } }
+  read_shares(request, cliff, week_gardeners) catch mistake {
+    fail Refusal { advice: mistake.advice(cliff) }
+  }
 }
 
 fn Game.morning(self) -> List<Text> { ["", "=== {@weekday.title} ==="] + @scene() }

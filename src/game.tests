@@ -217,7 +217,8 @@ test "every week can be played to a full bloom" (seed: Int) {
   expect game.farewell().has("Your garden is in full bloom.")
 }
 
-type Line = word(Word) | gift(cliff.Gardener, Measures) | noise(List<u8>)
+type Line = word(Word) | gift(Who, Measures) | noise(List<u8>)
+type Who = Int where 0 <= it <= 6
 type Word = yes | no | keep | next | hint | cliff | rules
 
 test "whatever is typed, the replies are whole lines that fit a terminal" (
@@ -232,7 +233,7 @@ test "whatever is typed, the replies are whole lines that fit a terminal" (
     shown.push(game.prompt())
     typed = match line {
       :word(word) => concat([word.name])
-      :gift(gardener, share) => concat(["{gardener.name} {share}"])
+      :gift(who, share) => concat(["{week_gardeners[who].name()} {share}"])
       :noise(bytes) => bytes
     }
 

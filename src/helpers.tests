@@ -1,11 +1,26 @@
 // Cliffs, shares and lines for the other tests.
-import ./cliff { Cliff, Gardener, Ledge, Measures, Votes, max_gardeners, min_loss }
+import ./cliff { Cliff, Gardener, Ledge, Measures, Votes, max_gardeners, min_loss, week_gardeners }
 
 // Builds a cliff from its votes and water, from the top. `seat` is the person's, if they're on it.
 pub fn cliff_of(votes: [Votes], water: [Measures], seat: Int? = none) -> Cliff {
   Cliff {
     ledges: List.filled_by(votes.size, at => Ledge {
-      gardener: if seat == at { :you } else { Gardener.all[at + 1] },
+      gardener: if seat == at { :you } else { week_gardeners[at + 1] },
+      votes: votes[at],
+      water: water[at],
+    }),
+  }
+}
+
+// Builds a match's cliff. A computer plays each name that ends with a star.
+pub fn named_cliff(names: Str, votes: [Votes], water: [Measures]) -> Cliff {
+  gardeners = names.words().map(name => {
+    if name.strip_suffix("*") is some(bare) { Gardener.computer(bare) } else { :person(name) }
+  })
+
+  Cliff {
+    ledges: List.filled_by(votes.size, at => Ledge {
+      gardener: gardeners[at],
       votes: votes[at],
       water: water[at],
     }),

@@ -27,7 +27,7 @@ pub fn Referee.scene(self) -> List<Text> {
   var lines: List<Text> = ["votes water"]
   for at, ledge in @dawn {
     row = if at < @ballots.size { "- - left above" } else { "{ledge.votes} {ledge.water}" }
-    lines.push("{ledge.gardener.title} {row}{if at == @ballots.size { " <- now" } else { "" }}")
+    lines.push("{ledge.gardener.title()} {row}{if at == @ballots.size { " <- now" } else { "" }}")
   }
 
   ledges = @in_reach()
@@ -65,13 +65,13 @@ pub fn Referee.winnings(self) -> Measures {
 pub fn forecast(ledges: [Ledge], steps: Int) -> List<Text> {
   var lines: List<Text> = [
     "Working backward, each proposer's best shares are:",
-    "If it reaches water {ledges.map(ledge => ledge.gardener.title).join(" ")}",
+    "If it reaches water {ledges.map(ledge => ledge.gardener.title()).join(" ")}",
   ]
 
   for step in 1..=steps {
     at = ledges.size - step
     shares = plain.best(ledges[at..]).map(share => "{share}").join(" ")
-    lines.push("{ledges[at].gardener.title} {ledges[at].water} {"- ".repeat(at)}{shares}")
+    lines.push("{ledges[at].gardener.title()} {ledges[at].water} {"- ".repeat(at)}{shares}")
   }
 
   lines

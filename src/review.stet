@@ -90,7 +90,7 @@ pub proof fn the_cheapest_deal_is_honest(
 fn heading(turn: Turn) -> Text {
   needed = turn.cliff.majority() - turn.cliff.ledges[0].votes
   need = if needed > 0 { votes(needed) } else { "no votes" }
-  "{turn.cliff.proposer().title} needed {need} from below."
+  "{turn.cliff.proposer().title()} needed {need} from below."
 }
 
 fn price_table(turn: Turn, cheapest: [Measures]) -> List<Text> {
@@ -105,7 +105,7 @@ fn price_table(turn: Turn, cheapest: [Measures]) -> List<Text> {
       turn.shares[seat],
       cheapest[seat],
     ]
-    rows.push([ledge.gardener.title] + figures.map(figure => "{figure}"))
+    rows.push([ledge.gardener.title()] + figures.map(figure => "{figure}"))
   }
 
   columns(rows)
@@ -125,7 +125,7 @@ fn verdict_on_shares(turn: Turn, cheapest: [Measures]) -> List<Text> {
 
   proposer = turn.cliff.proposer()
   if bought.is_empty() {
-    return lines + ["{proposer.title} could have kept all {cheapest[0]}."]
+    return lines + ["{proposer.title()} could have kept all {cheapest[0]}."]
   }
 
   lines + [
@@ -136,7 +136,7 @@ fn verdict_on_shares(turn: Turn, cheapest: [Measures]) -> List<Text> {
 
 // `is_needed` says whether the gardener is in the cheapest majority.
 fn remarks(gardener: Gardener, offered: Measures, asked: Measures, is_needed: Bool) -> List<Text> {
-  won_over = "{gardener.title} could have been won over for {asked}"
+  won_over = "{gardener.title()} could have been won over for {asked}"
   var lines = List<Text>()
   if offered > asked {
     lines.push("{won_over}, which is {offered - asked} less.")

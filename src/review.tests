@@ -89,7 +89,7 @@ test "of every division, just the best that pass draw no complaint" {
 // `due` is what the cheapest deal pays this gardener.
 fn plain_remarks(gardener: Gardener, offered: Int, asked: Int, due: Int) -> List<Text> {
   if offered == due { return [] }
-  won_over = "{gardener.title} could have been won over for {asked}"
+  won_over = "{gardener.title()} could have been won over for {asked}"
   if offered == 0 { return ["{won_over}, but got no offer."] }
   if offered < asked {
     return ["{offered} was too little for {whom(gardener)}, at a price of {asked}."]
@@ -112,7 +112,7 @@ fn plain_summary(ledges: [Ledge], deal: [Measures]) -> List<Text> {
   }
 
   if paid.is_empty() {
-    return ["{proposer.title} could have kept all {ledges[0].water}."]
+    return ["{proposer.title()} could have kept all {ledges[0].water}."]
   }
 
   [
@@ -135,7 +135,7 @@ fn check_review(cliff: Cliff, shares: [Measures], you_accept: Bool) {
 
   needed = plain.votes_to_pass(ledges) - ledges[0].votes
   expect lines[0].starts_with(
-    "{ledges[0].gardener.title} needed {if needed > 0 { "{needed}" } else { "no" }} vote"
+    "{ledges[0].gardener.title()} needed {if needed > 0 { "{needed}" } else { "no" }} vote"
   )
 
   // Any of the cheapest deals will do, so shares are held against the one that they come nearest.
@@ -146,13 +146,14 @@ fn check_review(cliff: Cliff, shares: [Measures], you_accept: Bool) {
   cheapest = deals.min_by(deal => -in_common(deal, shares)) else panic("there's a cheapest deal")
   for seat in 1..ledges.size {
     figures = "{waiting[seat]} {waiting[seat] + 1} {shares[seat]} {cheapest[seat]}"
-    expect lines[seat + 1] == "{ledges[seat].gardener.title} {ledges[seat].votes} {figures}"
+    expect lines[seat + 1] == "{ledges[seat].gardener.title()} {ledges[seat].votes} {figures}"
   }
 
   // A gardener is said to cost less just when it would have accepted less than it was offered.
   for seat in 1..ledges.size {
     is_named = lines.any(line => {
-      line.starts_with("{ledges[seat].gardener.title} could have been") and line.ends_with(" less.")
+      line.starts_with("{ledges[seat].gardener.title()} could have been")
+        and line.ends_with(" less.")
     })
 
     expect is_named == (shares[seat] - 1 > waiting[seat])

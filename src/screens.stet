@@ -48,10 +48,10 @@ pub fn picture(dawn: Cliff, falls: Size) -> List<Text> {
     rock = "  " + "##".repeat(at + 1)
     ripples = ledge.water.ceil_div(measures_per_ripple)
     if at < falls {
-      rows.push([ledge.gardener.title, "-", "-"])
+      rows.push([ledge.gardener.title(), "-", "-"])
       art.push("{rock} left above")
     } else {
-      rows.push([ledge.gardener.title, "{ledge.votes}", "{ledge.water}"])
+      rows.push([ledge.gardener.title(), "{ledge.votes}", "{ledge.water}"])
       art.push(
         rock + if at == falls { "~".repeat(ripples) + " <- now" } else { ".".repeat(ripples) }
       )
@@ -67,7 +67,7 @@ pub fn picture(dawn: Cliff, falls: Size) -> List<Text> {
 pub fn forecast(cliff: Cliff, steps: Size) -> List<Text> {
   require steps <= cliff.ledges.size
 
-  names: List<Text> = cliff.ledges.map(ledge => "{ledge.gardener.title}")
+  names: List<Text> = cliff.ledges.map(ledge => "{ledge.gardener.title()}")
   var rows: List<List<Text>> = [["If it reaches", "water"] + names]
   for at in reverse cliff.ledges.size - steps..cliff.ledges.size {
     in_reach = Cliff { ledges: copy cliff.ledges[at..] }

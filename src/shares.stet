@@ -1,27 +1,29 @@
-// Reads the shares that the person proposes.
+// Reads the shares that a person proposes.
 import ./cliff { Cliff, Gardener, Measures }
 
 pub type Mistake =
   | not_shares
   | not_whole
   | over_the_water
+  | ambiguous_name
   | out_of_reach(Gardener)
   | named_twice(Gardener)
   | wrong_count
   | wrong_total(Int)
 
 // Takes "aster 5 briar 3" or "a5 b3", which leave the rest to the proposer, or a number for each
-// gardener in reach, as in "22 5 3", or "keep". The line is in lower case.
-pub fn read_shares(line: Str, cliff: Cliff) -> List<Measures> {
+// gardener in reach, as in "22 5 3", or "keep". The line is in lower case. `known` has
+// everyone who can be named, in reach or not.
+pub fn read_shares(line: Str, cliff: Cliff, known: [Gardener]) -> List<Measures> {
   claim if succeeds { cliff.is_divided_by(result) }
 
   words = words_of(line)
   shares = if words == ["keep"] {
-    named_shares([], cliff)
+    named_shares([], cliff, known)
   } else if words.all(word => not is_name(word)) {
     listed_shares(words, cliff)
   } else {
-    named_shares(words, cliff)
+    named_shares(words, cliff, known)
   }
 
   total = shares.sum(share => Int(share))
@@ -53,13 +55,13 @@ fn listed_shares(words: [Str], cliff: Cliff) -> List<Measures> {
   shares
 }
 
-fn named_shares(words: [Str], cliff: Cliff) -> List<Measures> {
+fn named_shares(words: [Str], cliff: Cliff, known: [Gardener]) -> List<Measures> {
   claim if succeeds { result.size == cliff.ledges.size }
 
   var shares: List<Measures> = List.filled(cliff.ledges.size, 0), named = List<Gardener>()
   for pair in words.chunks(2) {
     [name, number] = pair else fail Mistake.not_shares
-    gardener = gardener_named(name) else fail Mistake.not_shares
+    gardener = if name is "me" | "you" { cliff.proposer() } else { gardener_named(name, known) }
     if is_name(number) { fail Mistake.not_shares }
     seat = cliff.seat_of(gardener) else fail Mistake.out_of_reach(gardener)
     if named.has(gardener) { fail Mistake.named_twice(gardener) }
@@ -75,10 +77,14 @@ fn named_shares(words: [Str], cliff: Cliff) -> List<Measures> {
   shares
 }
 
-// No two gardeners have the same initial, so any start of a name will do.
-fn gardener_named(word: Str) -> Gardener? {
-  if word == "me" { return :you }
-  Gardener.all.first_where(gardener => gardener.name.starts_with(word))
+// A whole name means its owner, even if another starts with it.
+fn gardener_named(word: Str, known: [Gardener]) -> Gardener {
+  if known.first_where(gardener => gardener.name() == word) is some(owner) { return owner }
+  match known.filter(gardener => gardener.name().starts_with(word)) {
+    [] => fail Mistake.not_shares
+    [only] => only
+    else => fail Mistake.ambiguous_name
+  }
 }
 
 fn measures(word: Str) -> Measures {
@@ -93,8 +99,9 @@ pub fn Mistake.advice(self, cliff: Cliff) -> Text {
     :not_shares => "I can't read that as shares. Give each name a number, or type rules."
     :not_whole => "Shares are whole measures, such as 0, 1 or 12."
     :over_the_water => "There are only {cliff.water()} measures to share."
-    :out_of_reach(gardener) => "{gardener.title} isn't in reach of this water."
-    :named_twice(gardener) => "That gives two shares to one gardener: {gardener.title}."
+    :ambiguous_name => "More than one name starts that way."
+    :out_of_reach(gardener) => "{gardener.title()} isn't in reach of this water."
+    :named_twice(gardener) => "That gives two shares to one gardener: {gardener.title()}."
     :wrong_count =>
       "Without names, give {cliff.ledges.size} numbers: yours, and then one for each ledge below."
     :wrong_total(total) =>

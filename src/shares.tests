@@ -1,8 +1,9 @@
-import ./helpers { Sketch, cliff_of }
+import ./cliff { week_gardeners }
+import ./helpers { Sketch, cliff_of, named_cliff }
 
 // Aster was left above. In reach are you, Clover and Dill, with 30 measures.
 fn read(line: Str) -> List<Measures> {
-  read_shares(line, cliff_of([1, 2, 2, 2], [40, 30, 20, 10], seat: 1).below())
+  read_shares(line, cliff_of([1, 2, 2, 2], [40, 30, 20, 10], seat: 1).below(), week_gardeners)
 }
 
 test "the proposer keeps what they don't give away" {
@@ -13,8 +14,10 @@ test "the proposer keeps what they don't give away" {
 }
 
 test "any start of a name means that gardener and no other" {
-  gardener = each(Gardener.all)
-  for size in 1..=gardener.name.size { expect gardener_named(gardener.name[..size]) == gardener }
+  gardener = each(week_gardeners)
+  for size in 1..=gardener.name().size {
+    expect gardener_named(gardener.name()[..size], week_gardeners) == gardener
+  }
 }
 
 test "shares that include the proposer's have to add up exactly" {
@@ -31,9 +34,9 @@ test "shares are whole, and never negative" {
 }
 
 test "only gardeners in reach get a share, and just one" {
-  expect read("aster 1") fails Mistake.out_of_reach(:aster)
-  expect read("fern 0") fails Mistake.out_of_reach(:fern)
-  expect read("clover 1 c 2") fails Mistake.named_twice(:clover)
+  expect read("aster 1") fails Mistake.out_of_reach(:computer("Aster"))
+  expect read("fern 0") fails Mistake.out_of_reach(:computer("Fern"))
+  expect read("clover 1 c 2") fails Mistake.named_twice(:computer("Clover"))
   expect read(each("30", "15 15", "0 30 0 0")) fails Mistake.wrong_count
 }
 
@@ -47,7 +50,8 @@ test "each mistake is explained with the figures of the ledge that the water is 
   cliff = cliff_of([1, 2, 2, 2], [40, 30, 20, 10], seat: 1).below()
   expect Mistake.over_the_water.advice(cliff) == "There are only 30 measures to share."
   expect Mistake.wrong_count.advice(cliff).starts_with("Without names, give 3 numbers")
-  expect Mistake.named_twice(:dill).advice(cliff) == "That gives two shares to one gardener: Dill."
+  expect Mistake.named_twice(:computer("Dill")).advice(cliff)
+    == "That gives two shares to one gardener: Dill."
 }
 
 test "any division can be typed, with names or without" (sketch: Sketch, gifts: [Measures; 6]) {
@@ -57,17 +61,37 @@ test "any division can be typed, with names or without" (sketch: Sketch, gifts: 
     gift = gifts[seat] % (shares[0] + 1)
     shares[0] -= gift
     shares.push(gift)
-    named = "{cliff.ledges[seat].gardener.name} {gift} {named.trim_suffix("keep")}"
+    named = "{cliff.ledges[seat].gardener.name()} {gift} {named.trim_suffix("keep")}"
   }
 
-  expect read_shares(named, cliff) == shares
-  expect read_shares(shares.map(share => "{share}").join(" "), cliff) == shares
+  expect read_shares(named, cliff, week_gardeners) == shares
+  expect read_shares(shares.map(share => "{share}").join(" "), cliff, week_gardeners) == shares
 }
 
 test "any line is read or explained" (line: Text, sketch: Sketch) {
   cliff = sketch.cliff(seat: 0)
-  _ = read_shares(line, cliff) catch mistake {
+  _ = read_shares(line, cliff, week_gardeners) catch mistake {
     expect mistake.advice(cliff).ends_with(".")
     return
   }
+}
+
+// Mo was left above. In reach are Al, Alma, Meg and Keep, with 40 measures.
+fn read_in_match(line: Str) -> List<Measures> {
+  dawn = named_cliff("Mo Al Alma Meg* Keep", [1, 1, 1, 1, 1], [50, 40, 30, 20, 10])
+  read_shares(line, dawn.below(), dawn.ledges.map(ledge => ledge.gardener))
+}
+
+test "in a match, a whole name means its owner, and me and you mean the proposer" {
+  expect read_in_match(each("al", "me", "you") + " 30 alma 10") == [30, 10, 0, 0]
+  expect read_in_match("me 30 al 10") fails Mistake.named_twice(:person("Al"))
+  expect read_in_match("keep 5") == [35, 0, 0, 5]
+  expect read_in_match("keep") == [40, 0, 0, 0]
+}
+
+test "in a match, any other start of a name has to fit just one gardener, in reach or not" {
+  expect read_in_match("alm 3 k 1") == [36, 3, 0, 1]
+  expect read_in_match(each("a 5", "m 5")) fails Mistake.ambiguous_name
+  expect read_in_match("mo 5") fails Mistake.out_of_reach(:person("Mo"))
+  expect read_in_match(each("y 40", "yo 40", "fern 1", "almas 1")) fails Mistake.not_shares
 }

@@ -1,19 +1,19 @@
-// The grammar that the screens share. The person is "you", and everyone else has a name.
+// The grammar that the screens share. The person in a week is "you", and everyone else has a name.
 import unicode
 import ./cliff { Gardener }
 
-// For the middle of a sentence. A gardener's `title` starts one.
+// For the middle of a sentence. A gardener's `title()` starts one.
 pub fn whom(gardener: Gardener) -> Str {
-  if gardener == :you { "you" } else { gardener.title }
+  if gardener == :you { "you" } else { gardener.title() }
 }
 
 pub fn whose(gardener: Gardener) -> Text {
-  if gardener == :you { "your" } else { "{gardener.title}'s" }
+  if gardener == :you { "your" } else { "{gardener.title()}'s" }
 }
 
 // Starts a sentence, as in "You propose" or "Aster proposes".
 pub fn does(gardener: Gardener, verb: Str) -> Text {
-  if gardener == :you { "You {verb}" } else { "{gardener.title} {verb}s" }
+  if gardener == :you { "You {verb}" } else { "{gardener.title()} {verb}s" }
 }
 
 pub fn measures(count: Int) -> Text { count.with_noun("measure", "measures") }
