@@ -1,8 +1,8 @@
 // The cliff: who stands where, with how many votes, and how much water reaches them.
 
 pub const max_gardeners = 6
-pub const max_votes = 6
-pub const max_water = 99
+pub const max_votes = 100
+pub const max_water = 100
 
 // Each drop evaporates at least this much. It's enough for a proposer to outbid the next ledge for
 // every vote and still keep some, so nobody is ever doomed to be rejected.

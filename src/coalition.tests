@@ -21,7 +21,7 @@ test "nobody is paid if no votes are needed, and missing votes can't be bought" 
   expect cheapest([], 1) is none
 }
 
-type Needed = Int where -2 <= it <= 32
+type Needed = Int where -2 <= it <= 502
 
 test "costs the same as the best of every subset" (sellers: [Seller; 5], needed: Needed) {
   var costs = List<Int>()

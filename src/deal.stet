@@ -1,6 +1,6 @@
 // Deals the cliffs of a week. Most random cliffs are dull, so it draws until one is worth playing.
 import random
-import ./cliff { Cliff, Gardener, Ledge, Measures, max_votes, week_gardeners }
+import ./cliff { Cliff, Gardener, Ledge, Measures, week_gardeners }
 import ./day { Day }
 import ./reasoning
 import ./turn { Turn }
@@ -15,6 +15,8 @@ pub table Weekday | title: Str  | gardeners: Int | seat: Int {
   saturday        | "Saturday"  | 5              | 1
   sunday          | "Sunday"    | 6              | 0
 }
+
+const max_dealt_votes = 6
 
 // A person who has to judge an offer has at least this much to gain by waiting.
 const min_stake = 6
@@ -78,7 +80,7 @@ fn draw_cliff(edit rng: random.Rng, weekday: Weekday) -> Cliff {
       rng.between(8, 20)
     }
 
-    ledges.insert(0, Ledge { gardener, votes: rng.between(1, max_votes), water })
+    ledges.insert(0, Ledge { gardener, votes: rng.between(1, max_dealt_votes), water })
   }
 
   Cliff { ledges }

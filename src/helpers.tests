@@ -28,19 +28,27 @@ pub fn named_cliff(names: Str, votes: [Votes], water: [Measures]) -> Cliff {
 }
 
 type ExtraLoss = Int where 0 <= it <= 10
+type FewVotes = Int where 1 <= it <= 6
 type Count = Int where 1 <= it <= max_gardeners
 
-// Tests generate these, since random ledges seldom make a cliff.
+// Tests generate these, since random ledges seldom make a cliff. Votes are few, so that many
+// majorities are close, and `is_heavy` uses the whole range.
 pub data Sketch {
   count: Count,
-  votes: [Votes; max_gardeners],
+  votes: [FewVotes; max_gardeners],
+  is_heavy: Bool,
+  heavy_votes: [Votes; max_gardeners],
   extra_losses: [ExtraLoss; max_gardeners],
 }
 
 pub fn Sketch.cliff(self, seat: Int? = none) -> Cliff {
   var water: List<Measures> = [@extra_losses[0]]
   for at in 1..@count { water.insert(0, water[0] + min_loss + @extra_losses[at]) }
-  cliff_of(@votes[..@count], water, seat)
+  votes: List<Votes> = List.filled_by(@count, at => {
+    if @is_heavy { @heavy_votes[at] } else { @votes[at] }
+  })
+
+  cliff_of(votes, water, seat)
 }
 
 // Returns shares of this cliff's water, cut from `gifts` to fit. The proposer keeps the rest.

@@ -47,3 +47,9 @@ test "between equally cheap majorities, the nearer gardener is paid" {
   cliff = cliff_of(votes, [36, 30, 24, 18, 12, 6])
   expect best_shares(cliff) == plain.best(cliff.ledges)
 }
+
+test "the reasoning holds with the most votes and water, and the least that a drop can take" {
+  votes: List<Votes> = List.filled_by(6, _ => each(1, 99, 100))
+  cliff = cliff_of(votes, [100, 94, 88, 82, 76, 70])
+  expect best_shares(cliff) == plain.best(cliff.ledges)
+}

@@ -50,7 +50,7 @@ fn words_of(line: Str) -> List<Str> {
 
 fn listed_shares(words: [Str], cliff: Cliff) -> List<Measures> {
   if not words.any(word => word.bytes.any(byte => byte.is_digit())) { fail Mistake.not_shares }
-  shares = words.map(word => measures(word))
+  shares = words.map(word => measures(word, cliff))
   if shares.size != cliff.ledges.size { fail Mistake.wrong_count }
   shares
 }
@@ -66,7 +66,7 @@ fn named_shares(words: [Str], cliff: Cliff, known: [Gardener]) -> List<Measures>
     seat = cliff.seat_of(gardener) else fail Mistake.out_of_reach(gardener)
     if named.has(gardener) { fail Mistake.named_twice(gardener) }
     named.push(gardener)
-    shares[seat] = measures(number)
+    shares[seat] = measures(number, cliff)
   }
 
   if not named.has(cliff.proposer()) {
@@ -87,10 +87,13 @@ fn gardener_named(word: Str, known: [Gardener]) -> Gardener {
   }
 }
 
-fn measures(word: Str) -> Measures {
+fn measures(word: Str, cliff: Cliff) -> Measures {
   if not word.bytes.all(byte => byte.is_digit()) { fail Mistake.not_whole }
   number = word.to_int() else fail Mistake.over_the_water
-  Measures.of(number) else fail Mistake.over_the_water
+
+  // A share of one or two digits that's too large is told what the shares add up to instead.
+  if number > 99 and number > cliff.water() { fail Mistake.over_the_water }
+  Measures(number)
 }
 
 // Says what was wrong. It never repeats the line, which could hold anything.

@@ -95,3 +95,11 @@ test "in a match, any other start of a name has to fit just one gardener, in rea
   expect read_in_match("mo 5") fails Mistake.out_of_reach(:person("Mo"))
   expect read_in_match(each("y 40", "yo 40", "fern 1", "almas 1")) fails Mistake.not_shares
 }
+
+test "a share of 100 is read where there's that much water, and is over the water elsewhere" {
+  cliff = cliff_of([1, 1, 1], [100, 94, 1], seat: 0)
+  expect read_shares(each("clover 100", "0 0 100"), cliff, week_gardeners) == [0, 0, 100]
+  expect read_shares("clover 101", cliff, week_gardeners) fails Mistake.over_the_water
+  expect read(each("clover 100", "0 100 0")) fails Mistake.over_the_water
+  expect read("clover 99") fails Mistake.wrong_total(99)
+}
