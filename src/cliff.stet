@@ -56,6 +56,18 @@ pub fn Cliff.proposer(self) -> Gardener { @ledges[0].gardener }
 pub fn Cliff.is_last_ledge(self) -> Bool { @ledges.size == 1 }
 pub fn Cliff.total_votes(self) -> Int { @ledges.sum(ledge => ledge.votes) }
 
+pub fn Cliff.gardeners(self) -> List<Gardener> { @ledges.map(ledge => ledge.gardener) }
+
+// Says whether a person has a proposal to make or a vote to cast, with the water here.
+pub fn Cliff.needs_a_person(self) -> Bool {
+  not @is_last_ledge() and @ledges.any(ledge => ledge.gardener.is_person())
+}
+
+// Says whether computers play everyone but `you`, as they do in a week.
+pub spec fn Cliff.is_solo(self) -> Bool {
+  every ledge in @ledges { ledge.gardener is not :person(_) }
+}
+
 // Returns how many ledges below the water this gardener is, or none if it's out of reach.
 pub fn Cliff.seat_of(self, gardener: Gardener) -> Int? {
   claim every at, ledge in @ledges { (ledge.gardener == gardener) == (result == at) }

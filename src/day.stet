@@ -1,15 +1,16 @@
 // One waterfall, from the top ledge until a proposal passes.
 part proofs/day
 
-import ./cliff { Cliff, Ledge, Measures }
+import ./cliff { Cliff, Gardener, Ledge, Measures }
 import ./reasoning
 import ./turn { Turn }
 
-// A day only ever waits for the person, since computers play on by themselves.
+// A day only ever waits for a person, since computers play on by themselves.
 pub type Day {
   pub readonly dawn: Cliff,  // the whole cliff
   opening: List<Measures>,   // what a computer on the top ledge proposes
   pub readonly turns: List<Turn>,
+  poll: Poll = Poll {},
 }
   claim @dawn.is_divided_by(@opening)
   claim @turns.size <= @dawn.ledges.size
@@ -21,31 +22,105 @@ pub type Day {
   claim if @turns.size == @dawn.ledges.size { @turns[@turns.size - 1].is_passed() }
   // A computer proposes the opening on the top ledge, and its best shares on every other.
   claim every at, turn in @turns {
-    if turn.cliff.proposer() != :you {
+    if turn.cliff.proposer() is :computer(_) {
       turn.shares == if at == 0 { @opening } else { reasoning.best_shares(turn.cliff) }
     }
   }
-
-// Says whether the person has a proposal to make or a vote to cast, with these ledges in reach.
-spec fn is_your_move(ledges: [Ledge]) -> Bool {
-  ledges.size > 1 and any ledge in ledges { ledge.gardener == :you }
-}
-
-// Says whether the day has played on from turn `first` to its end or the person's next move, and
-// has made no move for them on the way.
-spec fn Day.has_played_on(self, first: Int) -> Bool {
-  (@is_over() or is_your_move(@dawn.ledges[@turns.size..])) and every at, turn in @turns {
-    if at >= first { not is_your_move(turn.cliff.ledges) }
+  // Shares that wait for votes are from a person at the water, and divide all of it.
+  claim if @poll.proposed is some(shares) {
+    @turns.size < @dawn.ledges.size
+      and @dawn.ledges[@turns.size].gardener.is_person()
+      and shares.size == @dawn.ledges.size - @turns.size
+      and shares.sum() == @dawn.ledges[@turns.size].water
   }
+
+// What people have said so far on the water's ledge. It stays private until it becomes a turn, so
+// that no screen can show a vote before all are cast.
+data Poll {
+  proposed: List<Measures>? = none,  // the shares, if a person proposed them
+  backers: List<Gardener> = [],
+  refusers: List<Gardener> = [],
 }
 
-// Says whether this is the day `before`, after exactly one move by the person.
-pub spec fn Day.is_a_move_after(self, before: Day) -> Bool {
+fn Poll.vote_of(self, gardener: Gardener) -> Bool? {
+  if @backers.has(gardener) { true } else if @refusers.has(gardener) { false } else { none }
+}
+
+// Says whether a person has a proposal to make or a vote to cast, with these ledges in reach.
+spec fn is_a_persons_move(ledges: [Ledge]) -> Bool {
+  ledges.size > 1 and any ledge in ledges { ledge.gardener is not :computer(_) }
+}
+
+// Says whether the day has played on from turn `first` to its end or a person's next move, and
+// has made no move for anyone on the way.
+spec fn Day.has_played_on(self, first: Int) -> Bool {
+  (@is_over() or is_a_persons_move(@dawn.ledges[@turns.size..]))
+    and @poll == Poll {}
+    and every at, turn in @turns {
+      if at >= first { not is_a_persons_move(turn.cliff.ledges) }
+    }
+}
+
+// Says whether this is the day `before`, in which at most the turn that it was at has been played.
+spec fn Day.follows(self, before: Day) -> Bool {
   @dawn == before.dawn
     and @opening == before.opening
-    and @turns.size > before.turns.size
+    and @turns.size >= before.turns.size
     and @turns[..before.turns.size] == before.turns
-    and @has_played_on(before.turns.size + 1)
+    and if @turns.size == before.turns.size {
+      not @is_over() and @voter() is not none
+    } else {
+      @has_played_on(before.turns.size + 1)
+    }
+}
+
+// The shares of turn `at`, whether or not all have voted on them.
+pub spec fn Day.shares_in(self, at: Int) -> List<Measures>? {
+  if 0 <= at < @turns.size { return @turns[at].shares }
+  if at == @turns.size and not @is_over() { @offer() } else { none }
+}
+
+// The vote in turn `at` of the person who stands `seat` ledges below its proposer, if it's cast.
+pub spec fn Day.vote_in(self, at: Int, seat: Int) -> Bool? {
+  if at < 0 or at > @turns.size or seat < 1 or at + seat >= @dawn.ledges.size { return none }
+  gardener = @dawn.ledges[at + seat].gardener
+  if gardener is :computer(_) { return none }
+  if at < @turns.size { @turns[at].ayes[seat] } else { @poll.vote_of(gardener) }
+}
+
+// Says whether this is the day `before`, after its proposer has spoken and nobody else.
+pub spec fn Day.is_a_proposal_after(self, before: Day) -> Bool {
+  @follows(before)
+    and @shares_in(before.turns.size) is not none
+    and every seat in 1..@dawn.ledges.size {
+      @vote_in(before.turns.size, seat) == before.vote_in(before.turns.size, seat)
+    }
+}
+
+// Says whether this is the day `before`, after the person who was asked has cast this vote on its
+// offer. Earlier votes stand, and nobody else has voted.
+pub spec fn Day.is_a_vote_after(self, before: Day, accept: Bool) -> Bool {
+  not before.is_over()
+    and before.voter() is some(voter)
+    and @follows(before)
+    and @shares_in(before.turns.size) == before.offer()
+    and every seat in 1..@dawn.ledges.size - before.turns.size {
+      if @dawn.ledges[before.turns.size + seat].gardener == voter {
+        @vote_in(before.turns.size, seat) == accept
+      } else {
+        @vote_in(before.turns.size, seat) == before.vote_in(before.turns.size, seat)
+      }
+    }
+}
+
+// Says whether this is the day `before`, after exactly one move by a person.
+pub spec fn Day.is_a_move_after(self, before: Day) -> Bool {
+  not before.is_over()
+    and if before.offer() is none {
+      @is_a_proposal_after(before)
+    } else {
+      @is_a_vote_after(before, true) or @is_a_vote_after(before, false)
+    }
 }
 
 pub fn Day.new(dawn: Cliff, opening: [Measures]) -> Day {
@@ -74,69 +149,87 @@ pub fn Day.cliff(self) -> Cliff {
   Cliff { ledges: copy @dawn.ledges[@turns.size..] }
 }
 
-// Returns the computer's proposal that the person has to vote on, or none if it's theirs to make.
+// Returns the proposal that people have to vote on, or none if a person has yet to make it.
 pub fn Day.offer(self) -> List<Measures>? {
   require not @is_over()
-  claim (result is none) == (@cliff().proposer() == :you)
+  claim (result is none) == (@cliff().proposer().is_person() and @poll.proposed is none)
   claim if result is some(shares) { @cliff().is_divided_by(shares) }
 
-  if @cliff().proposer() == :you { return none }
+  if @cliff().proposer().is_person() { return @poll.proposed }
   if @turns.is_empty() { @opening } else { reasoning.best_shares(@cliff()) }
+}
+
+// Returns the highest person below the proposer who has yet to vote on its shares.
+pub fn Day.voter(self) -> Gardener? {
+  require not @is_over()
+
+  for ledge in @dawn.ledges[@turns.size + 1..] {
+    if ledge.gardener.is_person() and @poll.vote_of(ledge.gardener) is none {
+      return ledge.gardener
+    }
+  }
+
+  none
 }
 
 pub fn Day.propose(edit self, shares: [Measures]) {
   require not @is_over(), @offer() is none
   proved require @cliff().is_divided_by(shares)
-  claim @is_a_move_after(old self)
-  claim @turns[(old @turns).size].shares == shares
+  claim @is_a_proposal_after(old self) and @shares_in((old @turns).size) == shares
 
-  @turns.push(Turn(@cliff(), shares, true))
-  @play_on()
+  @poll.proposed = copy shares
+  if @voter() is none { @count_votes() }
 }
 
+// Casts the vote of the person who's being asked.
 pub fn Day.vote(edit self, accept: Bool) {
   require not @is_over(), @offer() is not none
-  claim @is_a_move_after(old self)
+  claim @is_a_vote_after(old self, accept)
 
-  // The vote is on the shares that were offered, and the person's is the one that they gave.
-  claim @turns[(old @turns).size].shares == (old self).offer()
-  claim if (old self).cliff().seat_of(:you) is some(seat) {
-    @turns[(old @turns).size].ayes[seat] == accept
-  }
+  voter = @voter() else panic("an offer only waits for a person's vote")
+  if accept { @poll.backers.push(voter) } else { @poll.refusers.push(voter) }
+  if @voter() is none { @count_votes() }
+}
+
+fn Day.count_votes(edit self) {
+  require not @is_over()
+  proved require @voter() is none
 
   shares = @offer() else panic("there's an offer")
-  @turns.push(Turn(@cliff(), shares, accept))
+  turn = Turn(@cliff(), shares, @poll.backers)
+  @poll = Poll {}
+  @turns.push(turn)
   @play_on()
 }
 
-// Plays every turn in which the person has no choice to make.
+// Plays every turn in which no person has a choice to make.
 fn Day.play_on(edit self) {
+  proved require @poll == Poll {}
   claim @dawn == old @dawn and @opening == old @opening
   claim @turns.size >= (old @turns).size and @turns[..(old @turns).size] == old @turns
-  claim @is_over() or @cliff().seat_of(:you) is not none
   claim @has_played_on((old @turns).size)
   claim terminates
 
-  while not @is_over() and (@cliff().seat_of(:you) is none or @cliff().is_last_ledge()) {
+  while not @is_over() and not @cliff().needs_a_person() {
     decreases @dawn.ledges.size - @turns.size
 
     shares = @offer() else [@cliff().water()]
-    @turns.push(Turn(@cliff(), shares, true))
+    @turns.push(Turn(@cliff(), shares, []))
   }
 }
 
-// Returns the person's share of the water, which is nothing if they were left above it.
-pub fn Day.winnings(self) -> Measures {
+// Returns a gardener's share of the water, which is nothing if they were left above it.
+pub fn Day.winnings(self, gardener: Gardener) -> Measures {
   require @is_over()
   claim every turn in @turns {
-    if turn.is_passed() { result == turn.share_of(:you) }
+    if turn.is_passed() { result == turn.share_of(gardener) }
   }
 
   turn = @turns[@turns.size - 1]
-  if turn.cliff.seat_of(:you) is some(seat) { turn.shares[seat] } else { 0 }
+  if turn.cliff.seat_of(gardener) is some(seat) { turn.shares[seat] } else { 0 }
 }
 
-// Returns the most that the person could win from this day.
+// Returns the most that the person could win from this day of a week.
 pub fn Day.par(self) -> Measures {
   claim never panics except ["deep recursion"]
 
@@ -144,7 +237,7 @@ pub fn Day.par(self) -> Measures {
   if seat == 0 { return reasoning.best_shares(@dawn)[0] }
 
   waiting = reasoning.expectations(@dawn)[seat]
-  if_accepted = if Turn(@dawn, @opening, true).is_passed() { @opening[seat] } else { waiting }
-  if_refused = if Turn(@dawn, @opening, false).is_passed() { @opening[seat] } else { waiting }
+  if_accepted = if Turn(@dawn, @opening, [:you]).is_passed() { @opening[seat] } else { waiting }
+  if_refused = if Turn(@dawn, @opening, []).is_passed() { @opening[seat] } else { waiting }
   max(if_accepted, if_refused)
 }

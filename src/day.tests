@@ -1,5 +1,5 @@
 import ./cliff { Votes }
-import ./helpers { Sketch, cliff_of }
+import ./helpers { Sketch, cliff_of, named_cliff }
 
 fn day_on(cliff: Cliff) -> Day { Day(cliff, reasoning.best_shares(cliff)) }
 
@@ -7,13 +7,13 @@ test "a proposal that passes ends the day" {
   var day = day_on(cliff_of([2, 2, 2], [30, 20, 10], seat: 0))
   expect day.offer() is none
   day.propose([20, 10, 0])
-  expect day.is_over() and day.turns.size == 1 and day.winnings() == 20
+  expect day.is_over() and day.turns.size == 1 and day.winnings(:you) == 20
 }
 
 test "a rejected person is left above, and the others share less water without them" {
   var day = day_on(cliff_of([2, 2, 2], [30, 20, 10], seat: 0))
   day.propose([21, 9, 0])
-  expect day.is_over() and day.winnings() == 0
+  expect day.is_over() and day.winnings(:you) == 0
   expect day.turns.map(turn => turn.shares) == [[21, 9, 0], [9, 11]]
 }
 
@@ -23,19 +23,19 @@ test "a refusal can bring the water down to the person" {
   day.vote(false)
   expect day.offer() is none and day.cliff().water() == 20
   day.propose([9, 11])
-  expect day.winnings() == 9
+  expect day.winnings(:you) == 9
 }
 
 test "a person who's outvoted gets what was offered" {
   var day = Day(cliff_of([2, 2, 2], [30, 20, 10], seat: 2), [20, 10, 0])
   day.vote(false)
-  expect day.winnings() == 0 and day.par() == 0
+  expect day.winnings(:you) == 0 and day.par() == 0
 }
 
 test "a person alone on the last ledge takes what's left" {
   var day = day_on(cliff_of([2, 2], [20, 10], seat: 1))
   day.vote(false)
-  expect day.is_over() and day.winnings() == 10
+  expect day.is_over() and day.winnings(:you) == 10
 }
 
 test "the person votes on every ledge that the water passes, and computers pay their price" {
@@ -46,7 +46,7 @@ test "the person votes on every ledge that the water passes, and computers pay t
   }
 
   expect day.turns.map(turn => turn.shares[0]) == [45, 36, 27, 18, 9, 10]
-  expect day.is_over() and day.winnings() == 10
+  expect day.is_over() and day.winnings(:you) == 10
 }
 
 test "what gardeners expect from waiting is what they then get" (sketch: Sketch) {
@@ -80,7 +80,7 @@ test "a person who picks another majority that's as cheap pays another gardener"
   expect reasoning.expectations(day.dawn) == [0, 39, 0, 1, 0]
   day.vote(false)
   day.propose([39, 0, 0, 1])
-  expect day.is_over() and day.winnings() == 39
+  expect day.is_over() and day.winnings(:you) == 39
 }
 
 // Returns every way to divide the water among this many gardeners.
@@ -96,7 +96,7 @@ fn divisions(water: Measures, count: Int) -> List<List<Measures>> {
 
 // Tries every move that the person has, to the end of the day.
 fn most_by_any_play(day: Day) -> Int {
-  if day.is_over() { return day.winnings() }
+  if day.is_over() { return day.winnings(:you) }
   var most = 0
   if day.offer() is none {
     for shares in divisions(day.cliff().water(), day.cliff().ledges.size) {
@@ -120,4 +120,25 @@ test "par is the most that any play wins" {
   opening: List<Measures> = each([22, 0, 0, 0], [4, 6, 6, 6], [11, 10, 1, 0], [17, 0, 1, 4])
   day = Day(cliff, opening)
   expect day.par() == most_by_any_play(day)
+}
+
+test "each person below the proposer votes in turn, even once the result is certain" {
+  var day = day_on(named_cliff("Ann Bo Dill* Cy", [9, 1, 1, 1], [40, 30, 20, 10]))
+  day.propose([37, 1, 0, 2])
+  expect day.offer() == [37, 1, 0, 2] and day.voter() == :person("Bo")
+  day.vote(false)
+  expect day.turns.is_empty() and day.voter() == :person("Cy")
+  day.vote(true)
+  expect day.is_over() and day.turns[0].ayes == [true, false, false, true]
+  expect day.dawn.gardeners().map(gardener => day.winnings(gardener)) == [37, 1, 0, 2]
+}
+
+test "after a fall, those still in reach vote afresh" {
+  var day = day_on(named_cliff("Dill* Ann Bo Cy", [1, 1, 1, 9], [40, 30, 20, 10]))
+  for accept in [true, true, false] { day.vote(accept) }
+  expect day.turns.size == 1 and day.offer() is none
+  day.propose([30, 0, 0])
+  expect day.voter() == :person("Bo")
+  for accept in [false, true] { day.vote(accept) }
+  expect day.is_over() and day.turns[1].ayes == [true, false, true]
 }

@@ -25,6 +25,7 @@ const min_stake = 6
 // ranges that NOTES.md gives.
 spec fn suits(cliff: Cliff, weekday: Weekday) -> Bool {
   cliff.ledges.size == weekday.gardeners
+    and cliff.is_solo()
     and cliff.ledges[weekday.seat].gardener == :you
     and 8 <= cliff.ledges[weekday.gardeners - 1].water <= 20
     and every at in 1..cliff.ledges.size {
@@ -46,11 +47,11 @@ pub fn deal(seed: Int, weekday: Weekday) -> Day {
   claim if result.offer() is some(offer) {
     reasoning.expectations(result.dawn)[weekday.seat] >= 6
       and 1 <= (offer[weekday.seat] - reasoning.expectations(result.dawn)[weekday.seat]).abs() <= 3
-      and not Turn(result.dawn, offer, false).is_passed()
+      and not Turn(result.dawn, offer, []).is_passed()
   }
 
   claim if result.offer() is some(offer) {
-    if Turn(result.dawn, offer, true) returns accepted { accepted.is_passed() }
+    if Turn(result.dawn, offer, [:you]) returns accepted { accepted.is_passed() }
   }
 
   var rng = random.stream(seed, Int(weekday))
@@ -96,18 +97,18 @@ fn day_to_propose(cliff: Cliff) -> Day? {
 // The opener guesses at the person's price, and so offers `margin` more than waiting is worth.
 // Returns none unless the person has something at stake, and their vote decides.
 fn day_to_vote(cliff: Cliff, margin: Int) -> Day? {
-  proved require cliff.proposer() != :you
+  proved require cliff.is_solo(), cliff.proposer() != :you
   claim if result is some(day) { day.dawn == cliff and day.turns.is_empty() }
   claim if result is some(day) {
     day.offer() is some(offer)
       and cliff.seat_of(:you) is some(seat)
       and reasoning.expectations(cliff)[seat] >= min_stake
       and offer[seat] == reasoning.expectations(cliff)[seat] + margin
-      and not Turn(cliff, offer, false).is_passed()
+      and not Turn(cliff, offer, []).is_passed()
   }
 
   claim if result is some(day) and day.offer() is some(offer) {
-    if Turn(cliff, offer, true) returns accepted { accepted.is_passed() }
+    if Turn(cliff, offer, [:you]) returns accepted { accepted.is_passed() }
   }
 
   seat = cliff.seat_of(:you) else panic("the person is on every cliff that is drawn")
@@ -115,9 +116,7 @@ fn day_to_vote(cliff: Cliff, margin: Int) -> Day? {
   if guessed[seat] < min_stake { return none }
   guessed[seat] += margin - 1
   opening = try reasoning.outbid(cliff, guessed[1..])
-  if opening[seat] == 0 or opening[0] == 0 or Turn(cliff, opening, false).is_passed() {
-    return none
-  }
+  if opening[seat] == 0 or opening[0] == 0 or Turn(cliff, opening, []).is_passed() { return none }
 
   prove opening[seat] == reasoning.expectations(cliff)[seat] + margin
   proof a_yes_passes(cliff, guessed[1..], opening)
@@ -129,12 +128,13 @@ fn day_to_vote(cliff: Cliff, margin: Int) -> Day? {
 
 // A wrong guess at the person's price still buys a majority, if the person accepts it.
 proof fn a_yes_passes(cliff: Cliff, guessed: [Measures], opening: [Measures]) {
+  require cliff.is_solo()
   require guessed.size == cliff.ledges.size - 1, reasoning.outbid(cliff, guessed) == opening
   require every at in 1..cliff.ledges.size {
     cliff.ledges[at].gardener == :you or guessed[at - 1] == reasoning.expectations(cliff)[at]
   }
 
-  claim Turn(cliff, opening, true).is_passed()
+  claim Turn(cliff, opening, [:you]).is_passed()
 
-  turn.outbidding_passes(Turn(cliff, opening, true), guessed)
+  turn.outbidding_passes(Turn(cliff, opening, [:you]), guessed)
 }

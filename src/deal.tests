@@ -39,13 +39,13 @@ test "every day has water to win, and a way to lose it" (seed: Int, weekday: Wee
   day = deal(seed, weekday)
   expect day.par() > 0
   if day.offer() is some(offer) {
-    expect Turn(day.dawn, offer, true).is_passed()
-    expect not Turn(day.dawn, offer, false).is_passed()
+    expect Turn(day.dawn, offer, [:you]).is_passed()
+    expect not Turn(day.dawn, offer, []).is_passed()
     expect 1 <= (offer[weekday.seat] - reasoning.expectations(day.dawn)[weekday.seat]).abs() <= 3
   } else {
     var greedy = copy day
     greedy.propose([day.dawn.water()] + List.filled(weekday.gardeners - 1, 0))
-    expect greedy.winnings() == 0
+    expect greedy.winnings(:you) == 0
   }
 }
 
@@ -67,7 +67,7 @@ test "always saying yes is wrong about half of the time" {
   for seed in 0..100 {
     var day = deal(seed, weekday)
     day.vote(true)
-    if day.winnings() < day.par() { mistakes += 1 }
+    if day.winnings(:you) < day.par() { mistakes += 1 }
   }
 
   expect 35 <= mistakes <= 65

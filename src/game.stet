@@ -61,13 +61,12 @@ pub fn Game.hear(edit self, line: [u8]) -> List<Text> {
     succeeds and identical(@day, old @day)
   }
 
-  // A yes is counted for the offer and a no against it, and no other line casts a vote.
-  claim if not (old @day).is_over()
-      and (old @day).offer() is not none
-      and (old @day).cliff().seat_of(:you) is some(seat) {
+  // A yes is counted for the offer and a no against it, as the vote of the person who was asked and
+  // of nobody else. No other line casts a vote.
+  claim if not (old @day).is_over() and (old @day).offer() is not none {
     match request_in(line) {
-      some("yes" | "y" | "accept") => succeeds and @day.turns[(old @day).turns.size].ayes[seat]
-      some("no" | "n" | "reject") => succeeds and not @day.turns[(old @day).turns.size].ayes[seat]
+      some("yes" | "y" | "accept") => succeeds and @day.is_a_vote_after(old @day, true)
+      some("no" | "n" | "reject") => succeeds and @day.is_a_vote_after(old @day, false)
       else => identical(@day, old @day)
     }
   }
@@ -166,7 +165,7 @@ fn Game.evening(edit self) -> List<Text> {
     }
   }
 
-  harvest = Harvest { weekday: @weekday, won: @day.winnings(), par: @day.par(), hints: @hints }
+  harvest = Harvest { weekday: @weekday, won: @day.winnings(:you), par: @day.par(), hints: @hints }
   @harvests.push(harvest)
   lines + [harvest.sentence()]
 }

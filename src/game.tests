@@ -24,7 +24,7 @@ test "a person who's left above watches the others share" {
   reply = game.hear("dill 9")
   expect reply.has("Dill proposes: Dill 9, Elder 21.")
   expect reply.has("Passed, by 10 votes to 0.")
-  expect game.day.winnings() == 0
+  expect game.day.winnings(:you) == 0
 }
 
 test "refusing an offer can make the person the proposer" {
@@ -35,7 +35,7 @@ test "refusing an offer can make the person the proposer" {
   reply = game.hear("dill 16")
   expect reply.has("You were right to refuse 7, since waiting was worth 10.")
   expect reply.has("No majority was cheaper.")
-  expect game.day.winnings() == 10
+  expect game.day.winnings(:you) == 10
 }
 
 test "after a fall, the scene leaves out those above" {
@@ -115,7 +115,7 @@ test "every way to say yes is a vote for the offer" {
   var game = Game(7, :tuesday)
   reply = game.hear(each("yes", "y", "accept", " Y ", "Accept"))
   expect reply[0].starts_with("  For: ") and reply[0].contains("you")
-  expect game.day.is_over() and game.day.winnings() == 7
+  expect game.day.is_over() and game.day.winnings(:you) == 7
 }
 
 test "every way to say no is a vote against it" {
@@ -291,7 +291,7 @@ fn check_move(take game: Game, line: Str, told: [Text], referee: Referee) {
 fn evening(referee: Referee, par: Measures) -> List<Text> {
   var lines = ["--- Review ---"] + forecast(referee.dawn, referee.dawn.size)
   for ballot in referee.ballots.filter(ballot => has_your_move(ballot.ledges)) {
-    turn = Turn(Cliff { ledges: ballot.ledges }, ballot.shares, ballot.you_accept)
+    turn = Turn(Cliff { ledges: ballot.ledges }, ballot.shares, ballot.backers)
     lines += figures(review(turn))
   }
 

@@ -1,6 +1,6 @@
 // The game's rules, worked out the slow and obvious way for the other tests to compare with. This
 // calls none of the game's code, so that a slip there can't be in both.
-import ./cliff { Ledge, Measures }
+import ./cliff { Gardener, Ledge, Measures }
 
 pub fn total_votes(ledges: [Ledge]) -> Int { ledges.sum(ledge => Int(ledge.votes)) }
 
@@ -42,12 +42,12 @@ pub fn cheapest_deals(ledges: [Ledge]) -> List<List<Measures>> {
   passing.filter(shares => shares[0] == most)
 }
 
-// A proposal to the gardeners on `ledges`, and the person's vote if they're below its proposer.
-pub data Ballot { ledges: List<Ledge>, shares: List<Measures>, you_accept: Bool }
+// A proposal to the gardeners on `ledges`, and the people who accept it.
+pub data Ballot { ledges: List<Ledge>, shares: List<Measures>, backers: List<Gardener> }
 
 pub fn Ballot.is_for(self, seat: Int) -> Bool {
   if seat == 0 { return true }
-  if @ledges[seat].gardener == :you { return @you_accept }
+  if @ledges[seat].gardener is not :computer(_) { return @backers.has(@ledges[seat].gardener) }
   @shares[seat] > waiting(@ledges)[seat]
 }
 

@@ -47,7 +47,7 @@ pub fn Referee.vote(edit self, accept: Bool) -> List<Text> {
 
 // Tells this vote, and those after it in which the person has no say.
 fn Referee.put_to_vote(edit self, shares: [Measures], you_accept: Bool) -> List<Text> {
-  ballot = Ballot { ledges: @in_reach(), shares, you_accept }
+  ballot = Ballot { ledges: @in_reach(), shares, backers: if you_accept { [:you] } else { [] } }
   @ballots.push(ballot)
   lines = outcome(ballot)
   if @is_over() or has_your_move(@in_reach()) { return lines }

@@ -52,9 +52,13 @@ fn holding_out(cliff: Cliff, shares: [Measures]) -> Turn {
     result.ayes[seat] == (shares[seat] > expectations(cliff)[seat])
   }
 
-  you_accept =
-    cliff.seat_of(:you) is some(seat) and accepts(shares[seat], expectations(cliff)[seat])
-  Turn(cliff, shares, you_accept)
+  expected = expectations(cliff)
+  var backers = List<Gardener>()
+  for seat, ledge in cliff.ledges {
+    if accepts(shares[seat], expected[seat]) { backers.push(ledge.gardener) }
+  }
+
+  Turn(cliff, shares, backers)
 }
 
 fn distance(one: [Measures], other: [Measures]) -> Int {
@@ -158,7 +162,7 @@ fn verdict_on_vote(turn: Turn) -> List<Text> {
   seat = turn.cliff.seat_of(:you) else return []
   if seat == 0 { return [] }
   accepted = turn.ayes[seat]
-  if Turn(turn.cliff, turn.shares, not accepted).is_passed() == turn.is_passed() {
+  if turn.with_vote_changed(seat).is_passed() == turn.is_passed() {
     return ["Your vote couldn't change the result."]
   }
 

@@ -4,7 +4,7 @@ import ./plain { Ballot }
 
 // You need 7 more votes. Briar expects 24, Clover 11 and Dill nothing.
 fn proposed(shares: [Measures]) -> List<Text> {
-  review(Turn(cliff_of([2, 4, 4, 6], [46, 35, 22, 11], seat: 0), shares, true))
+  review(Turn(cliff_of([2, 4, 4, 6], [46, 35, 22, 11], seat: 0), shares, [:you]))
 }
 
 test "it names who was overpaid, who wasn't needed and who was overlooked" {
@@ -33,19 +33,23 @@ test "the cheapest deal draws no complaint" {
 test "either of two equally cheap majorities is the cheapest" {
   tied = cliff_of([6, 4, 1, 1], [40, 30, 20, 10], seat: 0)
   shares: List<Measures> = each([39, 0, 1, 0], [39, 0, 0, 1])
-  expect review(Turn(tied, shares, true)).last() == "No majority was cheaper."
+  expect review(Turn(tied, shares, [:you])).last() == "No majority was cheaper."
 }
 
 test "a proposer with a majority of their own needs nobody" {
-  lines = review(Turn(cliff_of([3, 2], [24, 12], seat: 0), [11, 13], true))
+  lines = review(Turn(cliff_of([3, 2], [24, 12], seat: 0), [11, 13], [:you]))
   expect lines[0] == "You needed no votes from below."
   expect lines[3..]
     == ["Paying Briar 13 was no part of the cheapest deal.", "You could have kept all 24."]
 }
 
+fn your_vote(accept: Bool) -> List<Gardener> {
+  if accept { [:you] } else { [] }
+}
+
 // Waiting is worth 9 to you, and 11 to Clover.
 fn voted(shares: [Measures], accept: Bool) -> List<Text> {
-  review(Turn(cliff_of([2, 2, 2], [30, 20, 10], seat: 1), shares, accept))
+  review(Turn(cliff_of([2, 2, 2], [30, 20, 10], seat: 1), shares, your_vote(accept)))
 }
 
 test "the person's vote is held against what waiting was worth" {
@@ -73,7 +77,7 @@ test "of every division, just the best that pass draw no complaint" {
   var turns = List<Turn>()
   for kept in 0..=16 {
     for second in 0..=16 - kept {
-      turns.push(Turn(cliff, [kept, second, 16 - kept - second], true))
+      turns.push(Turn(cliff, [kept, second, 16 - kept - second], [:you]))
     }
   }
 
@@ -81,7 +85,7 @@ test "of every division, just the best that pass draw no complaint" {
   for turn in turns {
     is_best = turn.is_passed() and turn.shares[0] == most
     expect review(turn).has("No majority was cheaper.") == is_best
-    advised = Turn(cliff, cheapest_deal(turn), true)
+    advised = Turn(cliff, cheapest_deal(turn), [:you])
     expect advised.is_passed() and advised.shares[0] == most
   }
 }
@@ -129,9 +133,9 @@ fn in_common(one: [Measures], other: [Measures]) -> Int {
 // Holds a review's figures and verdicts against the plain rules.
 fn check_review(cliff: Cliff, shares: [Measures], you_accept: Bool) {
   ledges = cliff.ledges
-  ballot = Ballot { ledges, shares, you_accept }
+  ballot = Ballot { ledges, shares, backers: your_vote(you_accept) }
   waiting = plain.waiting(ledges)
-  lines = squeezed(review(Turn(cliff, shares, you_accept)))
+  lines = squeezed(review(Turn(cliff, shares, ballot.backers)))
 
   needed = plain.votes_to_pass(ledges) - ledges[0].votes
   expect lines[0].starts_with(
@@ -171,7 +175,7 @@ fn check_review(cliff: Cliff, shares: [Measures], you_accept: Bool) {
   }
 
   if ledges.find_where(ledge => ledge.gardener == :you) is some(seat) and seat > 0 {
-    other = Ballot { ..ballot, you_accept: not you_accept }
+    other = Ballot { ..ballot, backers: your_vote(not you_accept) }
     won = if ballot.passes() { shares[seat] } else { waiting[seat] }
     forgone = if other.passes() { shares[seat] } else { waiting[seat] }
     expect lines[lines.size - 1].starts_with("It was a mistake") == (won < forgone)
@@ -225,7 +229,7 @@ test "whoever picks a cheapest majority isn't told to pick another, whatever the
         var shares = copy deal
         shares[seat] = gift
         shares[0] += deal[seat] - gift
-        lines = review(Turn(cliff, shares, true))
+        lines = review(Turn(cliff, shares, [:you]))
         expect not lines.any(line => line.contains("no part of") or line.contains("got no offer"))
         check_review(cliff, shares, true)
       }

@@ -26,7 +26,7 @@ test "the forecast starts at the last ledge, and stops where it's told to" {
 }
 
 test "a rejection says where the water goes" {
-  turn = Turn(cliff_of([3, 2, 4], [38, 27, 15], seat: 0), [38, 0, 0], true)
+  turn = Turn(cliff_of([3, 2, 4], [38, 27, 15], seat: 0), [38, 0, 0], [:you])
   expect majority(turn.cliff) == "It takes 5 of the 9 votes in reach to pass."
   expect proposal(turn.cliff, turn.shares) == "You propose: you 38, Briar 0, Clover 0."
   expect outcome(turn) == [
@@ -38,14 +38,14 @@ test "a rejection says where the water goes" {
 }
 
 test "a proposal can pass with nobody against it" {
-  turn = Turn(cliff_of([2, 4], [27, 15], seat: 1), [11, 16], true)
+  turn = Turn(cliff_of([2, 4], [27, 15], seat: 1), [11, 16], [:you])
   expect proposal(turn.cliff, turn.shares) == "Aster proposes: Aster 11, you 16."
   expect outcome(turn)
     == ["  For:     Aster (2) and you (4)", "  Against: nobody", "Passed, by 6 votes to 0."]
 }
 
 test "the last ledge needs no vote" {
-  turn = Turn(cliff_of([2], [9]), [9], true)
+  turn = Turn(cliff_of([2], [9]), [9], [:you])
   expect proposal(turn.cliff, turn.shares) == "Aster takes all that's left."
   expect outcome(turn).is_empty()
 }

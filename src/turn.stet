@@ -14,31 +14,44 @@ pub type Turn {
   claim @ayes[0]
   // A computer gardener accepts more than it expects from waiting, and refuses anything else.
   claim every at in 1..@ayes.size {
-    if @cliff.ledges[at].gardener != :you {
+    if @cliff.ledges[at].gardener is :computer(_) {
       @ayes[at] == (@shares[at] > reasoning.expectations(@cliff)[at])
     }
   }
 
-// Puts the shares to the vote. `you_accept` only counts if the person is below the proposer.
-pub fn Turn.new(cliff: Cliff, shares: [Measures], you_accept: Bool) -> Turn {
+// Puts the shares to the vote. `backers` are the people below the proposer who accept them.
+pub fn Turn.new(cliff: Cliff, shares: [Measures], backers: [Gardener]) -> Turn {
   require cliff.is_divided_by(shares)
   claim result.cliff == cliff and result.shares == shares
   claim every at in 1..shares.size {
-    if cliff.ledges[at].gardener == :you { result.ayes[at] == you_accept }
+    if cliff.ledges[at].gardener is not :computer(_) {
+      result.ayes[at] == backers.has(cliff.ledges[at].gardener)
+    }
   }
 
   expected = reasoning.expectations(cliff)
   ayes = List.filled_by(shares.size, at => {
     if at == 0 {
       true
-    } else if cliff.ledges[at].gardener == :you {
-      you_accept
+    } else if cliff.ledges[at].gardener.is_person() {
+      backers.has(cliff.ledges[at].gardener)
     } else {
       reasoning.accepts(shares[at], expected[at])
     }
   })
 
   Turn { cliff, shares, ayes }
+}
+
+// Returns the turn as it would be if this person had voted the other way, and nobody else had.
+pub fn Turn.with_vote_changed(self, seat: Size) -> Turn {
+  require 0 < seat < @ayes.size, @cliff.ledges[seat].gardener.is_person()
+  claim result.cliff == @cliff and result.shares == @shares
+  claim every at, aye in result.ayes { (aye == @ayes[at]) == (at != seat) }
+
+  var ayes = @ayes
+  ayes[seat] = not ayes[seat]
+  Turn { ..self, ayes }
 }
 
 // What the shares give this gardener, which is nothing if it's out of reach.
@@ -84,8 +97,8 @@ proof fn everyone_votes(turn: Turn, seat: Int) {
   if seat < turn.ayes.size { everyone_votes(turn, seat + 1) }
 }
 
-// The best shares pass, and no shares that pass leave their proposer more. That supposes that the
-// person, if they have a vote, uses it as a computer would.
+// The best shares pass, and no shares that pass leave their proposer more. That supposes that each
+// person who has a vote uses it as a computer would.
 pub proof fn best_shares_are_best(turn: Turn, expected: [Measures], best: [Measures]) {
   require expected == reasoning.expectations(turn.cliff), best == reasoning.best_shares(turn.cliff)
   require expected.size == turn.ayes.size
@@ -113,12 +126,14 @@ proof fn ayes_are_bought(turn: Turn, sellers: [coalition.Seller], seat: Int) {
   if seat < turn.ayes.size { ayes_are_bought(turn, sellers, seat + 1) }
 }
 
-// The best shares pass however the person votes, unless they refuse more than they expect.
+// The best shares pass however people vote, unless one refuses more than they expect.
 pub proof fn best_shares_pass(turn: Turn, expected: [Measures]) {
   require expected == reasoning.expectations(turn.cliff), expected.size == turn.ayes.size
   require turn.shares == reasoning.best_shares(turn.cliff)
-  require if turn.cliff.seat_of(:you) is some(seat) and turn.shares[seat] > expected[seat] {
-    turn.ayes[seat]
+  require every seat in 1..turn.ayes.size {
+    if turn.cliff.ledges[seat].gardener.is_person() and turn.shares[seat] > expected[seat] {
+      turn.ayes[seat]
+    }
   }
 
   claim turn.is_passed()
