@@ -51,6 +51,18 @@ pub fn Sketch.cliff(self, seat: Int? = none) -> Cliff {
   cliff_of(votes, water, seat)
 }
 
+// Returns this cliff with a person at each seat that `people` marks, and computers elsewhere.
+pub fn Sketch.match_cliff(self, people: [Bool; max_gardeners]) -> Cliff {
+  names = ["Ann", "bo", "CY", "Di", "Dill", "Meg"]
+  ledges = @cliff().ledges
+  Cliff {
+    ledges: List.filled_by(ledges.size, at => Ledge {
+      ..ledges[at],
+      gardener: if people[at] { :person(names[at]) } else { :computer(names[at]) },
+    }),
+  }
+}
+
 // Returns shares of this cliff's water, cut from `gifts` to fit. The proposer keeps the rest.
 pub fn shares_from(gifts: [Measures; max_gardeners], cliff: Cliff) -> List<Measures> {
   var shares: List<Measures> = [cliff.water()]

@@ -2,14 +2,14 @@
 import ./cliff { Cliff, Gardener, Measures }
 import ./reasoning { accepts, best_shares, expectations, price }
 import ./turn { Turn }
-import ./wording { columns, listed, votes, whom }
+import ./wording { columns, listed, votes, whom, whose }
 
 pub fn review(turn: Turn) -> List<Text> {
   cheapest = cheapest_deal(turn)
   [heading(turn)]
     + price_table(turn, cheapest)
     + verdict_on_shares(turn, cheapest)
-    + verdict_on_vote(turn)
+    + verdicts_on_votes(turn)
 }
 
 // Returns the shares that the proposal is held against. Several majorities may be equally cheap,
@@ -124,7 +124,11 @@ fn verdict_on_shares(turn: Turn, cheapest: [Measures]) -> List<Text> {
     gardener = turn.cliff.ledges[seat].gardener
     is_needed = cheapest[seat] > 0
     if is_needed { bought.push(whom(gardener)) }
-    lines += remarks(gardener, turn.shares[seat], price(expected[seat]), is_needed)
+
+    // Nobody knows what a person in a match would have taken.
+    if gardener is not :person(_) {
+      lines += remarks(gardener, turn.shares[seat], price(expected[seat]), is_needed)
+    }
   }
 
   proposer = turn.cliff.proposer()
@@ -157,25 +161,37 @@ fn remarks(gardener: Gardener, offered: Measures, asked: Measures, is_needed: Bo
   lines
 }
 
-// Judges the person's vote, if they had one.
-fn verdict_on_vote(turn: Turn) -> List<Text> {
-  seat = turn.cliff.seat_of(:you) else return []
-  if seat == 0 { return [] }
-  accepted = turn.ayes[seat]
-  if turn.with_vote_changed(seat).is_passed() == turn.is_passed() {
-    return ["Your vote couldn't change the result."]
+fn verdicts_on_votes(turn: Turn) -> List<Text> {
+  var lines = List<Text>()
+  for seat in 1..turn.ayes.size {
+    if turn.cliff.ledges[seat].gardener.is_person() { lines.push(verdict_on_vote(turn, seat)) }
   }
 
+  lines
+}
+
+// Judges one person's vote, with all the others as they were cast.
+fn verdict_on_vote(turn: Turn, seat: Size) -> Text {
+  voter = turn.cliff.ledges[seat].gardener
+  is_you = voter == :you
+  if turn.with_vote_changed(seat).is_passed() == turn.is_passed() {
+    return "{if is_you { "Your" } else { whose(voter) }} vote couldn't change the result."
+  }
+
+  accepted = turn.ayes[seat]
   offered = turn.shares[seat]
   waiting = expectations(turn.cliff)[seat]
-  choice = if accepted { "accept" } else { "refuse" }
+  voter_was = if is_you { "You were" } else { "{voter.title()} was" }
   judgment = if offered == waiting {
-    "You were free to {choice}"
+    "{voter_was} free"
   } else if accepted == (offered > waiting) {
-    "You were right to {choice}"
+    "{voter_was} right"
+  } else if is_you {
+    "It was a mistake"
   } else {
-    "It was a mistake to {choice}"
+    "It was a mistake for {voter.title()}"
   }
 
-  ["{judgment} {offered}, since waiting was worth {waiting}."]
+  choice = if accepted { "accept" } else { "refuse" }
+  "{judgment} to {choice} {offered}, since waiting was worth {waiting}."
 }

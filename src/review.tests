@@ -1,5 +1,5 @@
 import ./cliff { Ledge, Votes }
-import ./helpers { Sketch, cliff_of, shares_from, squeezed }
+import ./helpers { Sketch, cliff_of, named_cliff, shares_from, squeezed }
 import ./plain { Ballot }
 
 // You need 7 more votes. Briar expects 24, Clover 11 and Dill nothing.
@@ -131,11 +131,11 @@ fn in_common(one: [Measures], other: [Measures]) -> Int {
 }
 
 // Holds a review's figures and verdicts against the plain rules.
-fn check_review(cliff: Cliff, shares: [Measures], you_accept: Bool) {
+fn check_review(cliff: Cliff, shares: [Measures], backers: [Gardener]) {
   ledges = cliff.ledges
-  ballot = Ballot { ledges, shares, backers: your_vote(you_accept) }
+  ballot = Ballot { ledges, shares, backers }
   waiting = plain.waiting(ledges)
-  lines = squeezed(review(Turn(cliff, shares, ballot.backers)))
+  lines = squeezed(review(Turn(cliff, shares, backers)))
 
   needed = plain.votes_to_pass(ledges) - ledges[0].votes
   expect lines[0].starts_with(
@@ -153,34 +153,66 @@ fn check_review(cliff: Cliff, shares: [Measures], you_accept: Bool) {
     expect lines[seat + 1] == "{ledges[seat].gardener.title()} {ledges[seat].votes} {figures}"
   }
 
-  // A gardener is said to cost less just when it would have accepted less than it was offered.
+  // A gardener is said to cost less just when it would have accepted less than it was offered,
+  // unless it's a person in a match.
   for seat in 1..ledges.size {
     is_named = lines.any(line => {
       line.starts_with("{ledges[seat].gardener.title()} could have been")
         and line.ends_with(" less.")
     })
 
-    expect is_named == (shares[seat] - 1 > waiting[seat])
+    expect is_named
+      == (shares[seat] - 1 > waiting[seat] and ledges[seat].gardener is not :person(_))
   }
 
   var remarks = List<Text>()
   for seat in 1..ledges.size {
+    if ledges[seat].gardener is :person(_) { continue }
     remarks += plain_remarks(ledges[seat].gardener, shares[seat], waiting[seat] + 1, cheapest[seat])
   }
 
-  // They follow the table, and then comes the deal that the table calls cheapest.
-  if not is_as_cheap {
-    verdict = remarks + plain_summary(ledges, cheapest)
-    expect lines[ledges.size + 1..].first_items(verdict.size) == verdict
+  // They follow the table, and then come the deal that the table calls cheapest and people's votes.
+  verdict: List<Text> = if is_as_cheap {
+    ["No majority was cheaper."]
+  } else {
+    remarks + plain_summary(ledges, cheapest)
   }
 
-  if ledges.find_where(ledge => ledge.gardener == :you) is some(seat) and seat > 0 {
-    other = Ballot { ..ballot, backers: your_vote(not you_accept) }
-    won = if ballot.passes() { shares[seat] } else { waiting[seat] }
-    forgone = if other.passes() { shares[seat] } else { waiting[seat] }
-    expect lines[lines.size - 1].starts_with("It was a mistake") == (won < forgone)
-    expect lines[lines.size - 1].starts_with("You were right") == (won > forgone)
+  expect lines[ledges.size + 1..] == verdict + plain_judgments(ballot)
+}
+
+// Holds what each person's vote won them against what the other vote would have.
+fn plain_judgments(ballot: Ballot) -> List<Text> {
+  var lines = List<Text>()
+  for seat in 1..ballot.ledges.size {
+    voter = ballot.ledges[seat].gardener
+    (owner, subject, culprit) = match voter {
+      :you => ("Your", "You were", "")
+      :person(name) => ("{name}'s", "{name} was", " for {name}")
+      :computer(_) => continue
+    }
+
+    accepted = ballot.backers.has(voter)
+    others = ballot.backers.filter(backer => backer != voter)
+    changed = Ballot { ..ballot, backers: if accepted { others } else { others + [voter] } }
+    offered = ballot.shares[seat]
+    waiting = plain.waiting(ballot.ledges)[seat]
+    won = if ballot.passes() { offered } else { waiting }
+    forgone = if changed.passes() { offered } else { waiting }
+    choice = if accepted { "accept" } else { "refuse" }
+    ending = "to {choice} {offered}, since waiting was worth {waiting}."
+    lines.push(
+      if changed.passes() == ballot.passes() {
+        "{owner} vote couldn't change the result."
+      } else if won < forgone {
+        "It was a mistake{culprit} {ending}"
+      } else {
+        "{subject} {if won > forgone { "right" } else { "free" }} {ending}"
+      }
+    )
   }
+
+  lines
 }
 
 type Seat = Int where 0 <= it <= 5
@@ -192,8 +224,8 @@ test "a review's figures agree with the plain rules, wherever the person stands"
   you_accept: Bool,
 ) {
   cliff = sketch.cliff(seat % sketch.count)
-  check_review(cliff, shares_from(gifts, cliff), you_accept)
-  check_review(cliff, plain.best(cliff.ledges), you_accept)
+  check_review(cliff, shares_from(gifts, cliff), your_vote(you_accept))
+  check_review(cliff, plain.best(cliff.ledges), your_vote(you_accept))
 }
 
 test "every division of a small waterfall is reviewed as the plain rules say" {
@@ -201,7 +233,7 @@ test "every division of a small waterfall is reviewed as the plain rules say" {
   for kept in 0..=16 {
     for second in 0..=16 - kept {
       for you_accept in [true, false] {
-        check_review(cliff, [kept, second, 16 - kept - second], you_accept)
+        check_review(cliff, [kept, second, 16 - kept - second], your_vote(you_accept))
       }
     }
   }
@@ -213,7 +245,7 @@ test "on a tall cliff, each gardener's offer is held against its own price" {
     for gift in 0..=60 {
       var shares: List<Measures> = [60 - gift, 0, 0, 0, 0, 0]
       shares[seat] = gift
-      check_review(cliff, shares, true)
+      check_review(cliff, shares, [:you])
     }
   }
 }
@@ -231,8 +263,35 @@ test "whoever picks a cheapest majority isn't told to pick another, whatever the
         shares[0] += deal[seat] - gift
         lines = review(Turn(cliff, shares, [:you]))
         expect not lines.any(line => line.contains("no part of") or line.contains("got no offer"))
-        check_review(cliff, shares, true)
+        check_review(cliff, shares, [:you])
       }
     }
   }
+}
+
+test "in a match, remarks are only of computers, and each person's vote is judged by name" {
+  cliff = named_cliff("Ann bo Dill* Cy", [2, 4, 4, 6], [46, 35, 22, 11])
+  expect review(Turn(cliff, [11, 30, 0, 5], [:person("bo")]))[5..] == [
+    "Dill could have been won over for 12, but got no offer.",
+    "At these prices, the cheapest majority was with Dill and Cy.",
+    "It costs 13, and leaves Ann 33.",
+    "bo's vote couldn't change the result.",
+    "It was a mistake for Cy to refuse 5, since waiting was worth 0.",
+  ]
+}
+
+test "a review agrees with the plain rules, whoever the people are and however they vote" (
+  sketch: Sketch,
+  people: [Bool; 6],
+  answers: [Bool; 6],
+  gifts: [Measures; 6],
+) {
+  cliff = sketch.match_cliff(people)
+  var backers = List<Gardener>()
+  for seat, gardener in cliff.gardeners() {
+    if people[seat] and answers[seat] { backers.push(gardener) }
+  }
+
+  check_review(cliff, shares_from(gifts, cliff), backers)
+  check_review(cliff, plain.best(cliff.ledges), backers)
 }
