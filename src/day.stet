@@ -7,8 +7,8 @@ import ./turn { Turn }
 
 // A day only ever waits for a person, since computers play on by themselves.
 pub type Day {
-  pub readonly dawn: Cliff,  // the whole cliff
-  opening: List<Measures>,   // what a computer on the top ledge proposes
+  pub readonly dawn: Cliff,              // the whole cliff
+  pub readonly opening: List<Measures>,  // what a computer on the top ledge proposes
   pub readonly turns: List<Turn>,
   poll: Poll = Poll {},
 }
@@ -60,6 +60,9 @@ spec fn Day.has_played_on(self, first: Int) -> Bool {
       if at >= first { not is_a_persons_move(turn.cliff.ledges) }
     }
 }
+
+// Says whether nobody has made a move yet.
+pub spec fn Day.is_unplayed(self) -> Bool { @turns.is_empty() and @poll == Poll {} }
 
 // Says whether this is the day `before`, in which at most the turn that it was at has been played.
 spec fn Day.follows(self, before: Day) -> Bool {

@@ -1,0 +1,88 @@
+// A match: a round for each ledge, with everyone one ledge higher each time.
+import ./cliff { Cliff, Gardener, Ledge }
+import ./day { Day }
+import ./reasoning
+
+pub type Match {
+  pub readonly cliff: Cliff,       // as it stands in the first round
+  pub readonly rounds: List<Day>,  // those that are finished
+}
+  claim @rounds.size <= @cliff.ledges.size
+  claim every at, round in @rounds { round.is_over() and is_round(round, @cliff, at) }
+
+// Says whether the day is played after this many climbs, with no guess on the top ledge.
+pub spec fn is_round(day: Day, first: Cliff, climbs: Int) -> Bool {
+  is_climbed(day.dawn, first, climbs) and day.opening == reasoning.best_shares(day.dawn)
+}
+
+// Says whether everyone has climbed this many ledges, going from the top to the bottom, and left
+// the votes and the water where they were.
+spec fn is_climbed(cliff: Cliff, first: Cliff, climbs: Int) -> Bool {
+  count = first.ledges.size
+  0 <= climbs < count and cliff.ledges.size == count and every seat, ledge in cliff.ledges {
+    ledge.votes == first.ledges[seat].votes
+      and ledge.water == first.ledges[seat].water
+      and ledge.gardener == first.ledges[start_of(seat, climbs, count)].gardener
+  }
+}
+
+spec fn start_of(seat: Int, climbs: Int, count: Int) -> Int {
+  if seat + climbs < count { seat + climbs } else { seat + climbs - count }
+}
+
+pub fn Match.new(cliff: Cliff) -> Match {
+  claim result.cliff == cliff and result.rounds.is_empty()
+
+  Match { cliff, rounds: [] }
+}
+
+pub fn Match.is_finished(self) -> Bool { @rounds.size == @cliff.ledges.size }
+
+pub fn Match.next_round(self) -> Day {
+  require not @is_finished()
+  claim is_round(result, @cliff, @rounds.size)
+  claim if @cliff.needs_a_person() { result.is_unplayed() }
+
+  dawn = climbed(@cliff, @rounds.size)
+  Day(dawn, reasoning.best_shares(dawn))
+}
+
+fn climbed(first: Cliff, climbs: Size) -> Cliff {
+  require climbs < first.ledges.size
+  claim is_climbed(result, first, climbs)
+
+  order = first.ledges[climbs..] + first.ledges[..climbs]
+  Cliff {
+    ledges: List.filled_by(order.size, seat => Ledge {
+      ..first.ledges[seat],
+      gardener: order[seat].gardener,
+    }),
+  }
+}
+
+pub fn Match.record(edit self, round: Day) {
+  require round.is_over()
+  proved require is_round(round, @cliff, @rounds.size)
+  claim @cliff == old @cliff and @rounds == old @rounds + [round]
+
+  @rounds.push(round)
+}
+
+// Returns what the gardener has won in the finished rounds.
+pub fn Match.total(self, gardener: Gardener) -> Int {
+  var total = 0
+  for round in @rounds { total += round.winnings(gardener) }
+  total
+}
+
+// Returns everyone, from the highest total down. Equal totals keep the first round's order.
+pub fn Match.ranking(self) -> List<Gardener> {
+  @cliff.gardeners().sorted_by(gardener => -@total(gardener))
+}
+
+// Returns those with the highest total, or nobody until the match is finished.
+pub fn Match.winners(self) -> List<Gardener> {
+  if not @is_finished() { return [] }
+  everyone = @cliff.gardeners()
+  everyone.filter(gardener => everyone.all(other => @total(other) <= @total(gardener)))
+}
