@@ -3,7 +3,7 @@ import ./cliff { Measures, week_gardeners }
 import ./day { Day }
 import ./deal { Weekday, deal }
 import ./harvest { Harvest, ledger }
-import ./review { review }
+import ./review { review_day }
 import ./screens
 import ./shares { read_shares }
 import ./wording { measures }
@@ -155,17 +155,9 @@ fn Game.scene(self) -> List<Text> {
   lines
 }
 
-// Records the day's harvest, and reviews each vote that the person was in reach of. In the others,
-// computers paid exact prices.
+// Records the day's harvest, and reviews the day.
 fn Game.evening(edit self) -> List<Text> {
-  var lines = ["--- Review ---"] + screens.forecast(@day.dawn, @day.dawn.ledges.size) + [""]
-  for turn in @day.turns {
-    if turn.cliff.seat_of(:you) is not none and not turn.cliff.is_last_ledge() {
-      lines += review(turn) + [""]
-    }
-  }
-
   harvest = Harvest { weekday: @weekday, won: @day.winnings(:you), par: @day.par(), hints: @hints }
   @harvests.push(harvest)
-  lines + [harvest.sentence()]
+  ["--- Review ---"] + review_day(@day) + ["", harvest.sentence()]
 }

@@ -3,6 +3,7 @@ import ./helpers { Sketch, cliff_of }
 import ./plain
 import ./reasoning
 import ./referee { Referee, figures, forecast, has_your_move }
+import ./review { review }
 import ./turn { Turn }
 
 // With seed 7, Monday has you, Dill and Elder, and Tuesday has Clover, you and Dill.

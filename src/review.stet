@@ -1,8 +1,21 @@
 // Looks back on a proposal: what each vote really cost, and who could have been won more cheaply.
 import ./cliff { Cliff, Gardener, Measures }
+import ./day { Day }
 import ./reasoning { accepts, best_shares, expectations, price }
+import ./screens
 import ./turn { Turn }
 import ./wording { columns, listed, votes, whom, whose }
+
+// Gives the backward reasoning, and reviews each proposal that a person made or voted on. In the
+// others, computers paid exact prices.
+pub fn review_day(day: Day) -> List<Text> {
+  var lines = screens.forecast(day.dawn, day.dawn.ledges.size)
+  for turn in day.turns {
+    if turn.cliff.needs_a_person() { lines += [""] + review(turn) }
+  }
+
+  lines
+}
 
 pub fn review(turn: Turn) -> List<Text> {
   cheapest = cheapest_deal(turn)
