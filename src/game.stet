@@ -1,50 +1,61 @@
-// A week at the waterfall, as a conversation: a line comes in, and lines go out.
-import ./cliff { Measures, week_gardeners }
+// A week or a match at the waterfall, as a conversation: a line comes in, and lines go out.
+import ./cliff { Cliff, Measures }
 import ./day { Day }
 import ./deal { Weekday, deal }
-import ./harvest { Harvest, ledger }
-import ./review { review_day }
+import ./rounds { Match }
 import ./screens
+import ./series { Series, Week }
 import ./shares { read_shares }
-import ./wording { measures }
+import ./wording { addressed, measures }
 
 pub type Game {
-  seed: Int,
-  weekday: Weekday,
+  series: Series,
   day: Day,
   hints: Size = 0,  // how many steps of today's reasoning have been shown
-  harvests: List<Harvest> = [],
   has_quit: Bool = false,
 }
+  claim @series.is_at(@day)
 
 // A line that the game can't use.
 pub data Refusal { advice: Text }
 
 pub fn Game.new(seed: Int, weekday: Weekday) -> Game {
-  claim result.day.turns.is_empty()
+  claim result.day.is_unplayed()
 
-  Game { seed, weekday, day: deal(seed, weekday) }
+  Game { series: :week(Week { seed, weekday }), day: deal(seed, weekday) }
 }
 
-pub fn Game.is_over(self) -> Bool { @has_quit or (@day.is_over() and @tomorrow() is none) }
+pub fn Game.match_on(cliff: Cliff) -> Game {
+  require cliff.needs_a_person()
+  claim result.day.is_unplayed()
 
-fn Game.tomorrow(self) -> Weekday? { Weekday.all.get(Int(@weekday) + 1) }
+  contest = Match(cliff)
+  Game { day: contest.next_round(), series: :rounds(contest) }
+}
+
+pub fn Game.is_over(self) -> Bool { @has_quit or (@day.is_over() and not @series.has_next()) }
 
 pub fn Game.greeting(self) -> List<Text> {
-  screens.welcome.lines().map(line => "{line}") + @morning()
+  @series.welcome().lines().map(line => "{line}") + @morning()
 }
 
-pub fn Game.farewell(self) -> List<Text> {
-  ledger(@harvests) + ["To play these cliffs again, start with --seed {@seed}."]
-}
+pub fn Game.farewell(self) -> List<Text> { @series.farewell() }
 
 // Asks for the next line.
 pub fn Game.prompt(self) -> Text {
-  if @day.is_over() { return "> Press Enter for the next day, or type quit." }
+  if @day.is_over() {
+    return "> Press Enter for the next {@series.word_for_day()}, or type quit."
+  }
+
+  if @day.offer() is not none {
+    voter = @day.voter() else panic("an offer only waits for a person's vote")
+    return "> {addressed(voter, "Do")} you accept? Type yes or no."
+  }
+
   cliff = @day.cliff()
-  if @day.offer() is not none { return "> Do you accept? Type yes or no." }
+  task = "{addressed(cliff.proposer(), "Share")} out {measures(cliff.water())}"
   example = "{cliff.ledges[cliff.ledges.size - 1].gardener.name()} 5"
-  "> Share out {measures(cliff.water())}, as in \"{example}\". You keep the rest."
+  "> {task}, as in \"{example}\". You keep the rest."
 }
 
 // Acts on a line, and returns the reply.
@@ -54,7 +65,7 @@ pub fn Game.hear(edit self, line: [u8]) -> List<Text> {
 
   // A line makes one move at most, and a new day starts with none made.
   claim identical(@day, old @day)
-    or if (old @day).is_over() { @day.turns.is_empty() } else { @day.is_a_move_after(old @day) }
+    or if (old @day).is_over() { @day.is_unplayed() } else { @day.is_a_move_after(old @day) }
 
   // Looking and hints cost no water.
   claim if not (old @day).is_over() and request_in(line) is some("cliff" | "hint" | "rules") {
@@ -77,7 +88,7 @@ pub fn Game.hear(edit self, line: [u8]) -> List<Text> {
       @has_quit = true
       []
     }
-    "rules" | "help" | "?" => screens.rules.lines().map(rule => "{rule}")
+    "rules" | "help" | "?" => @series.rules().lines().map(rule => "{rule}")
     else => if @day.is_over() { @rest(request) } else { @play(request) }
   }
 }
@@ -87,8 +98,7 @@ fn request_in(line: [u8]) -> Text? { (try line.utf8()).trim().lower_ascii() }
 
 fn Game.rest(edit self, request: Str) -> List<Text> {
   if request is not "" | "next" { fail Refusal { advice: "Today's water has been shared." } }
-  @weekday = @tomorrow() else panic("the game ends with the last day")
-  @day = deal(@seed, @weekday)
+  @day = @series.start_next()
   @hints = 0
   @morning()
 }
@@ -99,19 +109,25 @@ fn Game.play(edit self, request: Str) -> List<Text> {
   if request == "cliff" { return @scene() }
   if request == "hint" { return @hint() }
   seen = @day.turns.size
-  is_vote = @day.offer() is not none
-  if is_vote { @day.vote(read_vote(request)) } else { @day.propose(@read_proposal(request)) }
 
+  // An offer is shown before anyone is asked to vote on it, and the votes once all are cast.
   var lines = List<Text>()
+  if @day.offer() is none {
+    shares = @read_proposal(request)
+    lines = ["", screens.proposal(@day.cliff(), shares)]
+    @day.propose(shares)
+  } else {
+    @day.vote(read_vote(request))
+  }
+
+  if @day.turns.size == seen { return lines }
   for at in seen..@day.turns.size {
     turn = @day.turns[at]
-
-    // An offer was shown before the person voted on it.
-    if at > seen or not is_vote { lines += ["", screens.proposal(turn.cliff, turn.shares)] }
+    if at > seen { lines += ["", screens.proposal(turn.cliff, turn.shares)] }
     lines += screens.outcome(turn)
   }
 
-  lines + [""] + if @day.is_over() { @evening() } else { @scene() }
+  lines + if @day.is_over() { @series.record(@day, @hints) } else { [""] + @scene() }
 }
 
 // Shows one more step each time, but leaves the step for the water's own ledge to the person.
@@ -140,24 +156,17 @@ fn read_vote(request: Str) -> Bool {
 
 fn Game.read_proposal(self, request: Str) -> List<Measures> {
   cliff = @day.cliff()
-  read_shares(request, cliff, week_gardeners) catch mistake {
+  read_shares(request, cliff, @series.gardeners()) catch mistake {
     fail Refusal { advice: mistake.advice(cliff) }
   }
 }
 
-fn Game.morning(self) -> List<Text> { ["", "=== {@weekday.title} ==="] + @scene() }
+fn Game.morning(self) -> List<Text> { ["", @series.heading()] + @scene() }
 
-// Shows what the person has to decide on.
+// Shows what a person has to decide on.
 fn Game.scene(self) -> List<Text> {
   cliff = @day.cliff()
   var lines = screens.picture(@day.dawn, @day.turns.size) + ["", screens.majority(cliff)]
   if @day.offer() is some(offer) { lines.push(screens.proposal(cliff, offer)) }
   lines
-}
-
-// Records the day's harvest, and reviews the day.
-fn Game.evening(edit self) -> List<Text> {
-  harvest = Harvest { weekday: @weekday, won: @day.winnings(:you), par: @day.par(), hints: @hints }
-  @harvests.push(harvest)
-  ["--- Review ---"] + review_day(@day) + ["", harvest.sentence()]
 }

@@ -1,10 +1,16 @@
-import ./cliff { Cliff, Ledge, Votes }
+import ./cliff { Ledge, Votes, week_gardeners }
+import ./harvest { Harvest }
 import ./helpers { Sketch, cliff_of }
 import ./plain
 import ./reasoning
 import ./referee { Referee, figures, forecast, has_your_move }
 import ./review { review }
 import ./turn { Turn }
+
+fn Game.week(self) -> Week {
+  :week(week) = @series else panic("the game is a week")
+  week
+}
 
 // With seed 7, Monday has you, Dill and Elder, and Tuesday has Clover, you and Dill.
 
@@ -97,8 +103,8 @@ test "the summary counts each step that a hint showed once, on its own day" {
     _ = game.hear(line)
   }
 
-  expect game.harvests.map(harvest => harvest.hints) == [2, 1, 0]
-  expect game.harvests.map(harvest => harvest.won) == [27, 10, 0]
+  expect game.week().harvests.map(harvest => harvest.hints) == [2, 1, 0]
+  expect game.week().harvests.map(harvest => harvest.won) == [27, 10, 0]
 }
 
 test "a day's cliff doesn't depend on where the week began" (seed: Int) {
@@ -107,7 +113,7 @@ test "a day's cliff doesn't depend on where the week began" (seed: Int) {
     is_new_day = game.day.is_over()
     reply = game.hear(best_move(game.day))
     if is_new_day {
-      expect Game(seed, game.weekday).greeting().last_items(reply.size) == reply
+      expect Game(seed, game.week().weekday).greeting().last_items(reply.size) == reply
     }
   }
 }
@@ -213,8 +219,8 @@ fn best_move(day: Day) -> Text {
 test "every week can be played to a full bloom" (seed: Int) {
   var game = Game(seed, :monday)
   while not game.is_over() { _ = game.hear(best_move(game.day)) }
-  expect game.harvests.map(harvest => harvest.weekday) == Weekday.all
-  expect game.harvests.all(harvest => harvest.won == harvest.par)
+  expect game.week().harvests.map(harvest => harvest.weekday) == Weekday.all
+  expect game.week().harvests.all(harvest => harvest.won == harvest.par)
   expect game.farewell().has("Your garden is in full bloom.")
 }
 
@@ -280,8 +286,14 @@ fn check_move(take game: Game, line: Str, told: [Text], referee: Referee) {
   expect game.day.is_over() == referee.is_over()
   if referee.is_over() {
     expect reply == told + evening(referee, game.day.par())
-    expect game.harvests
-      == [Harvest { weekday: game.weekday, won: referee.winnings(), par: game.day.par(), hints: 0 }]
+    expect game.week().harvests == [
+      Harvest {
+        weekday: game.week().weekday,
+        won: referee.winnings(),
+        par: game.day.par(),
+        hints: 0,
+      },
+    ]
   } else {
     expect reply == told + referee.scene()
     check_every_path(game, referee)
@@ -310,12 +322,15 @@ fn proposals(ledges: [Ledge]) -> List<List<Measures>> {
 
 fn check_day(game: Game) {
   referee = Referee { dawn: game.day.dawn.ledges, opening: game.day.offer() }
-  expect figures(game.morning()) == ["=== {game.weekday.title} ==="] + referee.scene()
+  expect figures(game.morning()) == ["=== {game.week().weekday.title} ==="] + referee.scene()
   check_every_path(game, referee)
 }
 
 fn game_on(cliff: Cliff) -> Game {
-  Game { seed: 0, weekday: :monday, day: Day(cliff, plain.best(cliff.ledges)) }
+  Game {
+    series: :week(Week { seed: 0, weekday: :monday }),
+    day: Day(cliff, plain.best(cliff.ledges)),
+  }
 }
 
 test "however a dealt day is played, it's shown as the referee says" {

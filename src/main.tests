@@ -1,5 +1,5 @@
 // These tests run the real main on a simulated machine.
-import server/scenarios { run_command }
+import server/scenarios { run_command, write_file }
 
 fn with_game(scene: fn()) { scenarios.run(main, autostart: false, scene) }
 
@@ -41,5 +41,32 @@ test "a wrong option is refused before the game starts" with scenarios {
   with_game(() => {
     run = run_command(each("--seed x", "--day someday", "extra"))
     expect run.exit_code == 2 and run.stdout == ""
+  })
+}
+
+test "a match is played on the cliff in its file" with scenarios {
+  with_game(() => {
+    write_file("match.txt", "Ann 2 9\nDill 1 3 computer\n")
+    run = run_command("--match match.txt", input: "keep\n\nno\n")
+    expect run.stdout.contains("\n=== Round 2 of 2 ===\n")
+    expect run.stdout.ends_with("\nAnn and Dill tie, with 9 measures each.\n")
+    expect run.exit_code == 0 and run.stderr == ""
+  })
+}
+
+test "a match that can't start says why on standard error alone" with scenarios {
+  with_game(() => {
+    write_file("match.txt", "Ann 3 39\nDill 4 30 computer\nBo 6 20\n")
+    write_file("bad.txt", "Ann 3 39\n\nDill 4 34 computer\nann 6 20\n")
+    write_file("alone.txt", "Ann 3 39\n")
+    (arguments, why) = each(
+      ("--match bad.txt", "waterfall: line 3: each ledge has at least 6 less water"),
+      ("--match alone.txt", "waterfall: a match has at least 2 ledges"),
+      ("--match missing.txt", "no such file"),
+      ("--match match.txt --day monday", "--match can't be used with --seed or --day"),
+      ("--seed 7 --match match.txt", "--match can't be used with --seed or --day"),
+    )
+    run = run_command(arguments)
+    expect run.exit_code == 2 and run.stdout == "" and run.stderr.contains(why)
   })
 }

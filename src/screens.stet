@@ -1,4 +1,4 @@
-// What the person sees while a day is played. Each function returns whole lines.
+// What people see while a day is played. Each function returns whole lines.
 import ./cliff { Cliff, Measures }
 import ./reasoning
 import ./turn { Turn }
@@ -35,6 +35,39 @@ pub const rules = """
     hint             see one more step of the backward reasoning
     cliff            see the cliff again
     quit             stop playing
+  """
+
+pub const match_welcome = """
+  SHARING THE VANISHING WATERFALL
+
+  Type rules for the details, hint for help with the reasoning, or quit.
+  """
+
+pub const match_rules = """
+  A match has a round for each ledge. Votes and water belong to the ledges.
+  After each round everyone climbs one ledge, and the top gardener goes to the
+  bottom. The highest total wins. Reviews wait until the match ends.
+
+  The gardener on the water's ledge proposes shares, in whole measures that add
+  up to all of the water. They and everyone below them vote. It takes more than
+  half of those votes to pass. Otherwise the water falls one ledge and shrinks,
+  and the proposer is left above, with no vote and no share. People are asked in
+  turn, from the top down, and no vote is shown until all are cast.
+
+  Computers reason backward. The last gardener would take all that's left. So
+  the one above knows its price, buys the cheapest majority and keeps the rest,
+  and so on up the cliff. Between equally cheap majorities, a computer favors
+  the nearer gardener. It accepts more than it expects from waiting, and refuses
+  the same or less. It prices people in the same way, and never guesses.
+
+    ann 5 bo 3       give these shares and keep the rest (a5 b3 works too,
+                     if no other name starts that way)
+    22 5 0 3         give every share, from yours down
+    keep             propose to keep it all
+    yes, no          vote on someone else's shares
+    hint             see one more step of the backward reasoning
+    cliff            see the cliff again
+    quit             stop playing, with no winner
   """
 
 const measures_per_ripple = 3

@@ -16,6 +16,11 @@ pub fn does(gardener: Gardener, verb: Str) -> Text {
   if gardener == :you { "You {verb}" } else { "{gardener.title()} {verb}s" }
 }
 
+// Starts a prompt, as in "Share" or "Ann, share".
+pub fn addressed(person: Gardener, word: Str) -> Text {
+  if person == :you { word } else { "{person.title()}, {word.lower_ascii()}" }
+}
+
 pub fn measures(count: Int) -> Text { count.with_noun("measure", "measures") }
 pub fn votes(count: Int) -> Text { count.with_noun("vote", "votes") }
 

@@ -1,0 +1,100 @@
+// All that differs between a week and a match. Within a day or a round, they're played alike.
+import ./cliff { Gardener, week_gardeners }
+import ./day { Day }
+import ./deal { Weekday, deal }
+import ./harvest { Harvest, ledger }
+import ./review { review_day }
+import ./rounds { Match, is_round }
+import ./screens
+import ./standings { closing, standings }
+
+pub type Series = week(Week) | rounds(Match)
+
+pub data Week { seed: Int, weekday: Weekday, harvests: List<Harvest> = [] }
+
+fn Week.tomorrow(self) -> Weekday? { Weekday.all.get(Int(@weekday) + 1) }
+
+// Says whether a match has just recorded this day, or else is waiting for it as its next round.
+pub spec fn Series.is_at(self, day: Day) -> Bool {
+  :rounds(contest) = self else return true
+  if day.is_over() {
+    contest.rounds.size > 0 and contest.rounds[contest.rounds.size - 1] == day
+  } else {
+    is_round(day, contest.cliff, contest.rounds.size)
+  }
+}
+
+// Says whether there's another day after the one that was last recorded.
+pub fn Series.has_next(self) -> Bool {
+  match self {
+    :week(week) => week.tomorrow() is not none
+    :rounds(contest) => not contest.is_finished()
+  }
+}
+
+pub fn Series.start_next(edit self) -> Day {
+  require @has_next()
+
+  match edit self {
+    :week(week) => {
+      week.weekday = week.tomorrow() else panic("the game ends with the last day")
+      deal(week.seed, week.weekday)
+    }
+    :rounds(contest) => contest.next_round()
+  }
+}
+
+// Records a finished day, and returns what's said of it at once.
+pub fn Series.record(edit self, day: Day, hints: Size) -> List<Text> {
+  require day.is_over()
+
+  match edit self {
+    :week(week) => {
+      harvest = Harvest { weekday: week.weekday, won: day.winnings(:you), par: day.par(), hints }
+      week.harvests.push(harvest)
+      ["", "--- Review ---"] + review_day(day) + ["", harvest.sentence()]
+    }
+    :rounds(contest) => {
+      contest.record(day)
+
+      // The last standings follow the reviews, in the farewell.
+      if contest.is_finished() { [] } else { standings(contest) }
+    }
+  }
+}
+
+// Returns everyone who can be named in shares.
+pub fn Series.gardeners(self) -> List<Gardener> {
+  match self {
+    :week(_) => week_gardeners
+    :rounds(contest) => contest.cliff.gardeners()
+  }
+}
+
+pub fn Series.welcome(self) -> Str {
+  if self is :week(_) { screens.welcome } else { screens.match_welcome }
+}
+
+pub fn Series.rules(self) -> Str {
+  if self is :week(_) { screens.rules } else { screens.match_rules }
+}
+
+pub fn Series.word_for_day(self) -> Str {
+  if self is :week(_) { "day" } else { "round" }
+}
+
+// Names the day that's being played.
+pub fn Series.heading(self) -> Text {
+  match self {
+    :week(week) => "=== {week.weekday.title} ==="
+    :rounds(contest) => "=== Round {contest.rounds.size + 1} of {contest.cliff.ledges.size} ==="
+  }
+}
+
+pub fn Series.farewell(self) -> List<Text> {
+  match self {
+    :week(week) =>
+      ledger(week.harvests) + ["To play these cliffs again, start with --seed {week.seed}."]
+    :rounds(contest) => closing(contest)
+  }
+}
