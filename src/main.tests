@@ -70,3 +70,660 @@ test "a match that can't start says why on standard error alone" with scenarios 
     expect run.exit_code == 2 and run.stdout == "" and run.stderr.contains(why)
   })
 }
+
+// The rest are the cases of the ticket that added matches, which give the exact wording and layout.
+fn expect_output(arguments: Str, file: Str, input: Str, output: Str) {
+  with_game(() => {
+    write_file("match.txt", file)
+    run = run_command(arguments, input: input)
+    expect run.stdout == output + "\n"
+    expect run.exit_code == 0 and run.stderr == ""
+  })
+}
+
+test "two people and a computer who all play their best tie" with scenarios {
+  file = "Ann 3 39\nDill 4 30 computer\nBo 6 20\n"
+  input = "dill 10\nno\n\nyes\nno\n\nann 10\nyes\n"
+  output = """
+    SHARING THE VANISHING WATERFALL
+
+    Type rules for the details, hint for help with the reasoning, or quit.
+
+    === Round 1 of 3 ===
+            votes  water
+      Ann       3     39  ##~~~~~~~~~~~~~ <- now
+      Dill      4     30  ####..........
+      Bo        6     20  ######.......
+
+    It takes 7 of the 13 votes in reach to pass.
+    > Ann, share out 39 measures, as in "bo 5". You keep the rest.
+
+    Ann proposes: Ann 29, Dill 10, Bo 0.
+    > Bo, do you accept? Type yes or no.
+      For:     Ann (3) and Dill (4)
+      Against: Bo (6)
+    Passed, by 7 votes to 6.
+
+    --- Standings ---
+      round   1  in all
+      Ann    29      29
+      Dill   10      10
+      Bo      0       0
+    > Press Enter for the next round, or type quit.
+
+    === Round 2 of 3 ===
+            votes  water
+      Dill      3     39  ##~~~~~~~~~~~~~ <- now
+      Bo        4     30  ####..........
+      Ann       6     20  ######.......
+
+    It takes 7 of the 13 votes in reach to pass.
+    Dill proposes: Dill 29, Bo 10, Ann 0.
+    > Bo, do you accept? Type yes or no.
+    > Ann, do you accept? Type yes or no.
+      For:     Dill (3) and Bo (4)
+      Against: Ann (6)
+    Passed, by 7 votes to 6.
+
+    --- Standings ---
+      round   1   2  in all
+      Dill   10  29      39
+      Ann    29   0      29
+      Bo      0  10      10
+    > Press Enter for the next round, or type quit.
+
+    === Round 3 of 3 ===
+            votes  water
+      Bo        3     39  ##~~~~~~~~~~~~~ <- now
+      Ann       4     30  ####..........
+      Dill      6     20  ######.......
+
+    It takes 7 of the 13 votes in reach to pass.
+    > Bo, share out 39 measures, as in "dill 5". You keep the rest.
+
+    Bo proposes: Bo 29, Ann 10, Dill 0.
+    > Ann, do you accept? Type yes or no.
+      For:     Bo (3) and Ann (4)
+      Against: Dill (6)
+    Passed, by 7 votes to 6.
+
+    --- Review of round 1 ---
+    Working backward, each proposer's best shares are:
+      If it reaches  water  Ann  Dill  Bo
+      Bo                20    -     -  20
+      Dill              30    -     9  21
+      Ann               39   29    10   0
+
+    Ann needed 4 votes from below.
+            votes  by waiting  price  offered  cheapest deal
+      Dill      4           9     10       10             10
+      Bo        6          21     22        0              0
+    No majority was cheaper.
+    Bo's vote couldn't change the result.
+
+    --- Review of round 2 ---
+    Working backward, each proposer's best shares are:
+      If it reaches  water  Dill  Bo  Ann
+      Ann               20     -   -   20
+      Bo                30     -   9   21
+      Dill              39    29  10    0
+
+    Dill needed 4 votes from below.
+           votes  by waiting  price  offered  cheapest deal
+      Bo       4           9     10       10             10
+      Ann      6          21     22        0              0
+    No majority was cheaper.
+    Bo was right to accept 10, since waiting was worth 9.
+    Ann's vote couldn't change the result.
+
+    --- Review of round 3 ---
+    Working backward, each proposer's best shares are:
+      If it reaches  water  Bo  Ann  Dill
+      Dill              20   -    -    20
+      Ann               30   -    9    21
+      Bo                39  29   10     0
+
+    Bo needed 4 votes from below.
+            votes  by waiting  price  offered  cheapest deal
+      Ann       4           9     10       10             10
+      Dill      6          21     22        0              0
+    No majority was cheaper.
+    Ann was right to accept 10, since waiting was worth 9.
+
+    --- Standings ---
+      round   1   2   3  in all
+      Ann    29   0  10      39
+      Dill   10  29   0      39
+      Bo      0  10  29      39
+
+    Ann, Dill and Bo tie, with 39 measures each.
+    """
+  expect_output("--match match.txt", file, input, output)
+}
+
+test "three people bargain, err and let the water fall" with scenarios {
+  file = "Cy 2 40\nAnn 2 30\nBo 3 12\n"
+  input = "ann 15\naccept\nno\n\nbo 20 cy 1\nno\nno\nkeep\nno\n\ncy 17\nyes\nno\n"
+  output = """
+    SHARING THE VANISHING WATERFALL
+
+    Type rules for the details, hint for help with the reasoning, or quit.
+
+    === Round 1 of 3 ===
+           votes  water
+      Cy       2     40  ##~~~~~~~~~~~~~~ <- now
+      Ann      2     30  ####..........
+      Bo       3     12  ######....
+
+    It takes 4 of the 7 votes in reach to pass.
+    > Cy, share out 40 measures, as in "bo 5". You keep the rest.
+
+    Cy proposes: Cy 25, Ann 15, Bo 0.
+    > Ann, do you accept? Type yes or no.
+    > Bo, do you accept? Type yes or no.
+      For:     Cy (2) and Ann (2)
+      Against: Bo (3)
+    Passed, by 4 votes to 3.
+
+    --- Standings ---
+      round   1  in all
+      Cy     25      25
+      Ann    15      15
+      Bo      0       0
+    > Press Enter for the next round, or type quit.
+
+    === Round 2 of 3 ===
+           votes  water
+      Ann      2     40  ##~~~~~~~~~~~~~~ <- now
+      Bo       2     30  ####..........
+      Cy       3     12  ######....
+
+    It takes 4 of the 7 votes in reach to pass.
+    > Ann, share out 40 measures, as in "cy 5". You keep the rest.
+
+    Ann proposes: Ann 19, Bo 20, Cy 1.
+    > Bo, do you accept? Type yes or no.
+    > Cy, do you accept? Type yes or no.
+      For:     Ann (2)
+      Against: Bo (2) and Cy (3)
+    Rejected, with 2 votes to 5. Ann stays above, out of reach.
+    The water falls to Bo's ledge, and shrinks to 30 measures.
+
+           votes  water
+      Ann      -      -  ## left above
+      Bo       2     30  ####~~~~~~~~~~ <- now
+      Cy       3     12  ######....
+
+    It takes 3 of the 5 votes in reach to pass.
+    > Bo, share out 30 measures, as in "cy 5". You keep the rest.
+
+    Bo proposes: Bo 30, Cy 0.
+    > Cy, do you accept? Type yes or no.
+      For:     Bo (2)
+      Against: Cy (3)
+    Rejected, with 2 votes to 3. Bo stays above, out of reach.
+    The water falls to Cy's ledge, and shrinks to 12 measures.
+
+    Cy takes all that's left.
+
+    --- Standings ---
+      round   1   2  in all
+      Cy     25  12      37
+      Ann    15   0      15
+      Bo      0   0       0
+    > Press Enter for the next round, or type quit.
+
+    === Round 3 of 3 ===
+           votes  water
+      Bo       2     40  ##~~~~~~~~~~~~~~ <- now
+      Cy       2     30  ####..........
+      Ann      3     12  ######....
+
+    It takes 4 of the 7 votes in reach to pass.
+    > Bo, share out 40 measures, as in "ann 5". You keep the rest.
+
+    Bo proposes: Bo 23, Cy 17, Ann 0.
+    > Cy, do you accept? Type yes or no.
+    > Ann, do you accept? Type yes or no.
+      For:     Bo (2) and Cy (2)
+      Against: Ann (3)
+    Passed, by 4 votes to 3.
+
+    --- Review of round 1 ---
+    Working backward, each proposer's best shares are:
+      If it reaches  water  Cy  Ann  Bo
+      Bo                12   -    -  12
+      Ann               30   -   17  13
+      Cy                40  26    0  14
+
+    Cy needed 2 votes from below.
+           votes  by waiting  price  offered  cheapest deal
+      Ann      2          17     18       15              0
+      Bo       3          13     14        0             14
+    At these prices, the cheapest majority was with Bo.
+    It costs 14, and leaves Cy 26.
+    It was a mistake for Ann to accept 15, since waiting was worth 17.
+    Bo's vote couldn't change the result.
+
+    --- Review of round 2 ---
+    Working backward, each proposer's best shares are:
+      If it reaches  water  Ann  Bo  Cy
+      Cy                12    -   -  12
+      Bo                30    -  17  13
+      Ann               40   26   0  14
+
+    Ann needed 2 votes from below.
+          votes  by waiting  price  offered  cheapest deal
+      Bo      2          17     18       20              0
+      Cy      3          13     14        1             14
+    At these prices, the cheapest majority was with Cy.
+    It costs 14, and leaves Ann 26.
+    It was a mistake for Bo to refuse 20, since waiting was worth 17.
+    Cy was right to refuse 1, since waiting was worth 13.
+
+    Bo needed 1 vote from below.
+          votes  by waiting  price  offered  cheapest deal
+      Cy      3          12     13        0             13
+    At these prices, the cheapest majority was with Cy.
+    It costs 13, and leaves Bo 17.
+    Cy was right to refuse 0, since waiting was worth 12.
+
+    --- Review of round 3 ---
+    Working backward, each proposer's best shares are:
+      If it reaches  water  Bo  Cy  Ann
+      Ann               12   -   -   12
+      Cy                30   -  17   13
+      Bo                40  26   0   14
+
+    Bo needed 2 votes from below.
+           votes  by waiting  price  offered  cheapest deal
+      Cy       2          17     18       17              0
+      Ann      3          13     14        0             14
+    At these prices, the cheapest majority was with Ann.
+    It costs 14, and leaves Bo 26.
+    Cy was free to accept 17, since waiting was worth 17.
+    Ann's vote couldn't change the result.
+
+    --- Standings ---
+      round   1   2   3  in all
+      Cy     25  12  17      54
+      Bo      0   0  23      23
+      Ann    15   0   0      15
+
+    Cy wins, with 54 measures.
+    """
+  expect_output("--match match.txt", file, input, output)
+}
+
+test "names that start alike, refused lines, and hints between two votes" with scenarios {
+  file = "Al 1 45\nAlma 2 36\nMeg 2 25 computer\nbo 1 10\n"
+  input = "a 5\nme 5 bo 1\nAL 30 alm 3, m12\nmaybe\nno\nhint\ncliff\nzed\nn\nal 1\nhint\nhint\nb 1\nquit\n"
+  output = """
+    SHARING THE VANISHING WATERFALL
+
+    Type rules for the details, hint for help with the reasoning, or quit.
+
+    === Round 1 of 4 ===
+            votes  water
+      Al        1     45  ##~~~~~~~~~~~~~~~ <- now
+      Alma      2     36  ####............
+      Meg       2     25  ######.........
+      bo        1     10  ########....
+
+    It takes 4 of the 6 votes in reach to pass.
+    > Al, share out 45 measures, as in "bo 5". You keep the rest.
+    More than one name starts that way.
+    > Al, share out 45 measures, as in "bo 5". You keep the rest.
+    That adds up to 6, but there are 45 measures to share.
+    > Al, share out 45 measures, as in "bo 5". You keep the rest.
+
+    Al proposes: Al 30, Alma 3, Meg 12, bo 0.
+    > Alma, do you accept? Type yes or no.
+    That isn't a vote. If you're stuck, type rules.
+    > Alma, do you accept? Type yes or no.
+    > bo, do you accept? Type yes or no.
+    Working backward, each proposer's best shares are:
+      If it reaches  water  Al  Alma  Meg  bo
+      bo                10   -     -    -  10
+    Carry on from there, or type hint for the next step.
+    > bo, do you accept? Type yes or no.
+            votes  water
+      Al        1     45  ##~~~~~~~~~~~~~~~ <- now
+      Alma      2     36  ####............
+      Meg       2     25  ######.........
+      bo        1     10  ########....
+
+    It takes 4 of the 6 votes in reach to pass.
+    Al proposes: Al 30, Alma 3, Meg 12, bo 0.
+    > bo, do you accept? Type yes or no.
+    That isn't a vote. If you're stuck, type rules.
+    > bo, do you accept? Type yes or no.
+      For:     Al (1) and Meg (2)
+      Against: Alma (2) and bo (1)
+    Rejected, with 3 votes to 3. Al stays above, out of reach.
+    The water falls to Alma's ledge, and shrinks to 36 measures.
+
+            votes  water
+      Al        -      -  ## left above
+      Alma      2     36  ####~~~~~~~~~~~~ <- now
+      Meg       2     25  ######.........
+      bo        1     10  ########....
+
+    It takes 3 of the 5 votes in reach to pass.
+    > Alma, share out 36 measures, as in "bo 5". You keep the rest.
+    Al isn't in reach of this water.
+    > Alma, share out 36 measures, as in "bo 5". You keep the rest.
+    Working backward, each proposer's best shares are:
+      If it reaches  water  Alma  Meg  bo
+      bo                10     -    -  10
+      Meg               25     -   25   0
+    The bottom row is what each expects from waiting. A vote costs 1 more.
+    > Alma, share out 36 measures, as in "bo 5". You keep the rest.
+    Working backward, each proposer's best shares are:
+      If it reaches  water  Alma  Meg  bo
+      bo                10     -    -  10
+      Meg               25     -   25   0
+    The bottom row is what each expects from waiting. A vote costs 1 more.
+    > Alma, share out 36 measures, as in "bo 5". You keep the rest.
+
+    Alma proposes: Alma 35, Meg 0, bo 1.
+    > bo, do you accept? Type yes or no.
+
+    The match is unfinished, so nobody wins.
+    """
+  expect_output("--match match.txt", file, input, output)
+}
+
+test "the end of the input drops the unfinished round" with scenarios {
+  file = "\n  Ann   100 100\n\nBo\t1 1  \n"
+  input = "bo 30\nno\n\nkeep\n"
+  output = """
+    SHARING THE VANISHING WATERFALL
+
+    Type rules for the details, hint for help with the reasoning, or quit.
+
+    === Round 1 of 2 ===
+           votes  water
+      Ann    100    100  ##~~~~~~~~~~~~~~~~~~~~~~~~~~~~~~~~~~ <- now
+      Bo       1      1  ####.
+
+    It takes 51 of the 101 votes in reach to pass.
+    > Ann, share out 100 measures, as in "bo 5". You keep the rest.
+
+    Ann proposes: Ann 70, Bo 30.
+    > Bo, do you accept? Type yes or no.
+      For:     Ann (100)
+      Against: Bo (1)
+    Passed, by 100 votes to 1.
+
+    --- Standings ---
+      round   1  in all
+      Ann    70      70
+      Bo     30      30
+    > Press Enter for the next round, or type quit.
+
+    === Round 2 of 2 ===
+           votes  water
+      Bo     100    100  ##~~~~~~~~~~~~~~~~~~~~~~~~~~~~~~~~~~ <- now
+      Ann      1      1  ####.
+
+    It takes 51 of the 101 votes in reach to pass.
+    > Bo, share out 100 measures, as in "ann 5". You keep the rest.
+
+    Bo proposes: Bo 100, Ann 0.
+    > Ann, do you accept? Type yes or no.
+
+    --- Review of round 1 ---
+    Working backward, each proposer's best shares are:
+      If it reaches  water  Ann  Bo
+      Bo                 1    -   1
+      Ann              100  100   0
+
+    Ann needed no votes from below.
+          votes  by waiting  price  offered  cheapest deal
+      Bo      1           1      2       30              0
+    Ann could have kept all 100.
+    Bo's vote couldn't change the result.
+
+    --- Standings ---
+      round   1  in all
+      Ann    70      70
+      Bo     30      30
+
+    The match is unfinished, so nobody wins.
+    """
+  expect_output("--match match.txt", file, input, output)
+}
+
+test "a computer can win a match" with scenarios {
+  file = "Pat 2 50\nAster 3 41 computer\nBriar 1 30 computer\nClover 4 18 computer\n"
+  input = "aster 5 briar 2\n\nyes\n\nno\n\nno\n"
+  output = """
+    SHARING THE VANISHING WATERFALL
+
+    Type rules for the details, hint for help with the reasoning, or quit.
+
+    === Round 1 of 4 ===
+              votes  water
+      Pat         2     50  ##~~~~~~~~~~~~~~~~~ <- now
+      Aster       3     41  ####..............
+      Briar       1     30  ######..........
+      Clover      4     18  ########......
+
+    It takes 6 of the 10 votes in reach to pass.
+    > Pat, share out 50 measures, as in "clover 5". You keep the rest.
+
+    Pat proposes: Pat 43, Aster 5, Briar 2, Clover 0.
+      For:     Pat (2) and Briar (1)
+      Against: Aster (3) and Clover (4)
+    Rejected, with 3 votes to 7. Pat stays above, out of reach.
+    The water falls to Aster's ledge, and shrinks to 41 measures.
+
+    Aster proposes: Aster 21, Briar 0, Clover 20.
+      For:     Aster (3) and Clover (4)
+      Against: Briar (1)
+    Passed, by 7 votes to 1.
+
+    --- Standings ---
+      round    1  in all
+      Aster   21      21
+      Clover  20      20
+      Pat      0       0
+      Briar    0       0
+    > Press Enter for the next round, or type quit.
+
+    === Round 2 of 4 ===
+              votes  water
+      Aster       2     50  ##~~~~~~~~~~~~~~~~~ <- now
+      Briar       3     41  ####..............
+      Clover      1     30  ######..........
+      Pat         4     18  ########......
+
+    It takes 6 of the 10 votes in reach to pass.
+    Aster proposes: Aster 29, Briar 0, Clover 0, Pat 21.
+    > Pat, do you accept? Type yes or no.
+      For:     Aster (2) and Pat (4)
+      Against: Briar (3) and Clover (1)
+    Passed, by 6 votes to 4.
+
+    --- Standings ---
+      round    1   2  in all
+      Aster   21  29      50
+      Pat      0  21      21
+      Clover  20   0      20
+      Briar    0   0       0
+    > Press Enter for the next round, or type quit.
+
+    === Round 3 of 4 ===
+              votes  water
+      Briar       2     50  ##~~~~~~~~~~~~~~~~~ <- now
+      Clover      3     41  ####..............
+      Pat         1     30  ######..........
+      Aster       4     18  ########......
+
+    It takes 6 of the 10 votes in reach to pass.
+    Briar proposes: Briar 29, Clover 0, Pat 0, Aster 21.
+    > Pat, do you accept? Type yes or no.
+      For:     Briar (2) and Aster (4)
+      Against: Clover (3) and Pat (1)
+    Passed, by 6 votes to 4.
+
+    --- Standings ---
+      round    1   2   3  in all
+      Aster   21  29  21      71
+      Briar    0   0  29      29
+      Pat      0  21   0      21
+      Clover  20   0   0      20
+    > Press Enter for the next round, or type quit.
+
+    === Round 4 of 4 ===
+              votes  water
+      Clover      2     50  ##~~~~~~~~~~~~~~~~~ <- now
+      Pat         3     41  ####..............
+      Aster       1     30  ######..........
+      Briar       4     18  ########......
+
+    It takes 6 of the 10 votes in reach to pass.
+    Clover proposes: Clover 29, Pat 0, Aster 0, Briar 21.
+    > Pat, do you accept? Type yes or no.
+      For:     Clover (2) and Briar (4)
+      Against: Pat (3) and Aster (1)
+    Passed, by 6 votes to 4.
+
+    --- Review of round 1 ---
+    Working backward, each proposer's best shares are:
+      If it reaches  water  Pat  Aster  Briar  Clover
+      Clover            18    -      -      -      18
+      Briar             30    -      -     11      19
+      Aster             41    -     21      0      20
+      Pat               50   29      0      0      21
+
+    Pat needed 4 votes from below.
+              votes  by waiting  price  offered  cheapest deal
+      Aster       3          21     22        5              0
+      Briar       1           0      1        2              0
+      Clover      4          20     21        0             21
+    5 was too little for Aster, at a price of 22.
+    Briar could have been won over for 1, which is 1 less.
+    Paying Briar 2 was no part of the cheapest deal.
+    Clover could have been won over for 21, but got no offer.
+    At these prices, the cheapest majority was with Clover.
+    It costs 21, and leaves Pat 29.
+
+    --- Review of round 2 ---
+    Working backward, each proposer's best shares are:
+      If it reaches  water  Aster  Briar  Clover  Pat
+      Pat               18      -      -       -   18
+      Clover            30      -      -      11   19
+      Briar             41      -     21       0   20
+      Aster             50     29      0       0   21
+
+    Aster needed 4 votes from below.
+              votes  by waiting  price  offered  cheapest deal
+      Briar       3          21     22        0              0
+      Clover      1           0      1        0              0
+      Pat         4          20     21       21             21
+    No majority was cheaper.
+    Pat was right to accept 21, since waiting was worth 20.
+
+    --- Review of round 3 ---
+    Working backward, each proposer's best shares are:
+      If it reaches  water  Briar  Clover  Pat  Aster
+      Aster             18      -       -    -     18
+      Pat               30      -       -   11     19
+      Clover            41      -      21    0     20
+      Briar             50     29       0    0     21
+
+    Briar needed 4 votes from below.
+              votes  by waiting  price  offered  cheapest deal
+      Clover      3          21     22        0              0
+      Pat         1           0      1        0              0
+      Aster       4          20     21       21             21
+    No majority was cheaper.
+    Pat's vote couldn't change the result.
+
+    --- Review of round 4 ---
+    Working backward, each proposer's best shares are:
+      If it reaches  water  Clover  Pat  Aster  Briar
+      Briar             18       -    -      -     18
+      Aster             30       -    -     11     19
+      Pat               41       -   21      0     20
+      Clover            50      29    0      0     21
+
+    Clover needed 4 votes from below.
+             votes  by waiting  price  offered  cheapest deal
+      Pat        3          21     22        0              0
+      Aster      1           0      1        0              0
+      Briar      4          20     21       21             21
+    No majority was cheaper.
+    Pat's vote couldn't change the result.
+
+    --- Standings ---
+      round    1   2   3   4  in all
+      Aster   21  29  21   0      71
+      Briar    0   0  29  21      50
+      Clover  20   0   0  29      49
+      Pat      0  21   0   0      21
+
+    Aster wins, with 71 measures.
+    """
+  expect_output("--match match.txt", file, input, output)
+}
+
+test "a week reads names as it always has" with scenarios {
+  file = ""
+  input = "dill 500\nfern 1\ny 29 d10\nquit\n"
+  output = """
+    SHARING THE VANISHING WATERFALL
+
+    The gardener at the water proposes how to share it. If most of the votes in
+    reach agree, it's shared. If not, it falls a ledge and shrinks, and the
+    proposer is left above with nothing. The others only vote for more than
+    they'd get by waiting. You have a week to win all the water you can.
+
+    Type rules for the details, hint for help with the reasoning, or quit.
+
+    === Monday ===
+             votes  water
+      You        3     39  ##~~~~~~~~~~~~~ <- now
+      Dill       4     30  ####..........
+      Elder      6     20  ######.......
+
+    It takes 7 of the 13 votes in reach to pass.
+    > Share out 39 measures, as in "elder 5". You keep the rest.
+    There are only 39 measures to share.
+    > Share out 39 measures, as in "elder 5". You keep the rest.
+    Fern isn't in reach of this water.
+    > Share out 39 measures, as in "elder 5". You keep the rest.
+
+    You propose: you 29, Dill 10, Elder 0.
+      For:     you (3) and Dill (4)
+      Against: Elder (6)
+    Passed, by 7 votes to 6.
+
+    --- Review ---
+    Working backward, each proposer's best shares are:
+      If it reaches  water  You  Dill  Elder
+      Elder             20    -     -     20
+      Dill              30    -     9     21
+      You               39   29    10      0
+
+    You needed 4 votes from below.
+             votes  by waiting  price  offered  cheapest deal
+      Dill       4           9     10       10             10
+      Elder      6          21     22        0              0
+    No majority was cheaper.
+
+    You carry home 29 measures. No play could win more.
+    > Press Enter for the next day, or type quit.
+
+    === Your garden ===
+              won  best  hints
+      Monday   29    29      0  --<-<@
+      In all   29    29      0
+
+    Your garden is in full bloom.
+    To play these cliffs again, start with --seed 7.
+    """
+  expect_output("--seed 7", file, input, output)
+}
