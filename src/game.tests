@@ -1,9 +1,9 @@
-import ./cliff { Ledge, Votes, week_gardeners }
+import ./cliff { Gardener, Ledge, Votes, week_gardeners }
 import ./harvest { Harvest }
-import ./helpers { Sketch, cliff_of }
+import ./helpers { Sketch, cliff_of, named_cliff, shares_from }
 import ./plain
 import ./reasoning
-import ./referee { Referee, figures, forecast, has_your_move }
+import ./referee { Referee, figures, forecast, has_a_persons_move }
 import ./review { review }
 import ./turn { Turn }
 
@@ -263,7 +263,7 @@ fn check_every_path(game: Game, referee: Referee) {
     expect hint[..hint.size - 1] == forecast(ledges, steps) and looking.hints == steps
   }
 
-  if referee.is_yours_to_propose() {
+  if referee.awaits_shares() {
     expect game.prompt().starts_with("> Share out {ledges[0].water} measures")
     for shares in proposals(ledges) {
       var next = copy referee
@@ -289,7 +289,7 @@ fn check_move(take game: Game, line: Str, told: [Text], referee: Referee) {
     expect game.week().harvests == [
       Harvest {
         weekday: game.week().weekday,
-        won: referee.winnings(),
+        won: referee.winnings(:you),
         par: game.day.par(),
         hints: 0,
       },
@@ -300,17 +300,21 @@ fn check_move(take game: Game, line: Str, told: [Text], referee: Referee) {
   }
 }
 
-// Every vote that the person had a part in gets its review, whose figures review.tests checks.
-fn evening(referee: Referee, par: Measures) -> List<Text> {
-  var lines = ["--- Review ---"] + forecast(referee.dawn, referee.dawn.size)
-  for ballot in referee.ballots.filter(ballot => has_your_move(ballot.ledges)) {
+// Every vote that a person had a part in gets its review, whose figures review.tests checks.
+fn reviews(referee: Referee) -> List<Text> {
+  var lines = forecast(referee.dawn, referee.dawn.size)
+  for ballot in referee.ballots.filter(ballot => has_a_persons_move(ballot.ledges)) {
     turn = Turn(Cliff { ledges: ballot.ledges }, ballot.shares, ballot.backers)
     lines += figures(review(turn))
   }
 
-  won = referee.winnings()
+  lines
+}
+
+fn evening(referee: Referee, par: Measures) -> List<Text> {
+  won = referee.winnings(:you)
   beside = if won == par { "No play could win more." } else { "The best play wins {par}." }
-  lines + ["You carry home {measures(won)}. {beside}"]
+  ["--- Review ---"] + reviews(referee) + ["You carry home {measures(won)}. {beside}"]
 }
 
 // Returns the best shares, and those that give all of the water to one gardener.
@@ -345,4 +349,143 @@ test "a day is shown as the referee says, however far the water falls" {
 
 test "a day on any cliff is shown as the referee says" (sketch: Sketch, seat: Size) {
   if sketch.count > 1 { check_day(game_on(sketch.cliff(seat % sketch.count))) }
+}
+
+// Returns the standings after these rounds, by picking the leader of those left again and again.
+fn plain_standings(rounds: [Referee]) -> List<Text> {
+  numbers = List.filled_by(rounds.size, at => "{at + 1}")
+  var lines: List<Text> = ["--- Standings ---", "round {numbers.join(" ")} in all"]
+  var left = rounds[0].dawn.map(ledge => ledge.gardener)
+  while left.find_min_by(gardener => -plain_total(rounds, gardener)) is some(at) {
+    leader = left.remove(at)
+    winnings = rounds.map(round => "{round.winnings(leader)}").join(" ")
+    lines.push("{leader.title()} {winnings} {plain_total(rounds, leader)}")
+  }
+
+  lines
+}
+
+fn plain_total(rounds: [Referee], gardener: Gardener) -> Int {
+  rounds.sum(round => Int(round.winnings(gardener)))
+}
+
+fn plain_closing(rounds: [Referee]) -> List<Text> {
+  unfinished = "The match is unfinished, so nobody wins."
+  if rounds.is_empty() { return [unfinished] }
+  var lines = List<Text>()
+  for at, round in rounds {
+    lines += ["--- Review of round {at + 1} ---"] + reviews(round)
+  }
+
+  lines += plain_standings(rounds)
+  if rounds.size < rounds[0].dawn.size { return lines + [unfinished] }
+
+  everyone = rounds[0].dawn.map(ledge => ledge.gardener)
+  most = everyone.map(gardener => plain_total(rounds, gardener)).max() else panic("someone played")
+  leaders = everyone.filter(gardener => plain_total(rounds, gardener) == most)
+  names = wording.listed(leaders.map(leader => "{leader.title()}"))
+  if leaders.size == 1 { return lines + ["{names} wins, with {measures(most)}."] }
+  lines + ["{names} tie, with {measures(most)} each."]
+}
+
+// What a person does when asked, whether for shares or for a vote. `asks` is for a hint first.
+data Move { asks: Bool, is_best: Bool, gifts: [Measures; 6], accept: Bool }
+
+// Plays a whole match, going round `moves`, and holds every reply against the referee's.
+fn check_match(cliff: Cliff, moves: [Move]) {
+  var game = Game.match_on(cliff), reply = game.greeting()[3..].map(line => line)
+  var dawn = cliff.ledges, rounds = List<Referee>(), made = 0
+  for number in 1..=dawn.size {
+    var referee = Referee { dawn, opening: none }, hints = 0
+    expect figures(reply) == ["=== Round {number} of {dawn.size} ==="] + referee.scene()
+    while not referee.is_over() {
+      move = moves[made % moves.size]
+      made += 1
+      if move.asks {
+        most = referee.in_reach().size - 1
+        if hints < most { hints += 1 }
+        hint = figures(game.hear("hint"))
+        expect hint[..hint.size - 1] == forecast(referee.in_reach(), min(hints, most))
+      }
+
+      // This is what leaving would show.
+      expect figures(game.farewell()) == plain_closing(rounds)
+
+      falls = referee.ballots.size
+      (line, told) = answer(edit game, edit referee, move)
+      if referee.is_over() { rounds.push(referee) }
+      rest: List<Text> = if referee.is_over() and number < dawn.size {
+        plain_standings(rounds)
+      } else if not referee.is_over() and referee.ballots.size > falls {
+        referee.scene()
+      } else {
+        []
+      }
+
+      expect figures(game.hear(line)) == told + rest
+    }
+
+    expect figures(game.farewell()) == plain_closing(rounds)
+    expect game.is_over() == (number == dawn.size)
+    if not game.is_over() { reply = game.hear("") }
+    for at in 1..dawn.size {
+      climber = copy dawn[at].gardener
+      dawn[at].gardener = dawn[at - 1].gardener
+      dawn[at - 1].gardener = climber
+    }
+  }
+}
+
+// Checks who is asked for what, even after a refused line. Returns the line that makes the move,
+// and what the referee says of it.
+fn answer(edit game: Game, edit referee: Referee, move: Move) -> (Text, List<Text>) {
+  expect game.hear(if referee.awaits_shares() { "yes" } else { "keep" }) fails Refusal { .. }
+  expect figures(game.hear("cliff")) == referee.scene()
+  if not referee.awaits_shares() {
+    voter = referee.voters()[referee.answers.size]
+    expect game.prompt() == "> {voter.title()}, do you accept? Type yes or no."
+    return (if move.accept { "yes" } else { "no" }, referee.vote(move.accept))
+  }
+
+  ledges = referee.in_reach()
+  expect game.prompt().starts_with("> {ledges[0].gardener.title()}, share out {ledges[0].water} ")
+  shares = if move.is_best { plain.best(ledges) } else { shares_from(move.gifts, Cliff { ledges }) }
+  named = List.filled_by(ledges.size, at => "{ledges[at].gardener.title()} {shares[at]}")
+  (named.join(", "), referee.propose(shares))
+}
+
+test "a match on any cliff is shown as the referee says" (
+  sketch: Sketch,
+  people: [Bool; 6],
+  moves: [Move; 7],
+) {
+  cliff = sketch.match_cliff(people)
+  if cliff.needs_a_person() { check_match(cliff, moves) }
+}
+
+test "the longest match is shown as the referee says" {
+  cliff = named_cliff("A B C D E F", [1, 1, 1, 1, 1, 100], [100, 94, 19, 13, 7, 1])
+  check_match(cliff, [Move { asks: true, is_best: false, gifts: [100; 6], accept: false }])
+}
+
+test "nothing that can be typed tells one earlier vote from the other" {
+  line = each("cliff", "hint", "rules", "maybe", "quit", "yes", "no")
+  seen = ["yes", "no"].map(vote => {
+    var game = Game.match_on(named_cliff("Dill* Ann Bo Cy", [1, 2, 2, 2], [40, 30, 20, 10]))
+    var lines = game.hear(vote) catch refusal { [refusal.advice] }
+    lines += game.hear(line) catch refusal { [refusal.advice] }
+    lines + [game.prompt()] + game.farewell()
+  })
+
+  expect seen[0] == seen[1]
+}
+
+test "a match has rules of its own, in and between rounds" {
+  var game = Game.match_on(named_cliff("Ann Dill*", [2, 1], [9, 3]))
+  rules = game.hear("rules")
+  expect rules[0].starts_with("A match has a round for each ledge.")
+  expect rules.all(line => line.size <= 80)
+  _ = game.hear("keep")
+  expect game.hear("rules") == rules
+  expect game.hear(each("keep", "yes", "cliff", "hint")) fails Refusal { .. }
 }

@@ -1,12 +1,18 @@
 // Follows a day by the plain rules, and says what each reply should show. Its lines are squeezed,
 // and leave out the rock and the ripples.
-import ./cliff { Ledge, Measures }
+import ./cliff { Gardener, Ledge, Measures }
 import ./helpers { squeezed }
 import ./plain { Ballot }
 import ./wording { does, listed, measures, votes, whom, whose }
 
 // `opening` is a computer's proposal from the top ledge, and `ballots` are the votes so far.
-pub data Referee { dawn: List<Ledge>, opening: List<Measures>?, ballots: List<Ballot> = [] }
+pub data Referee {
+  dawn: List<Ledge>,
+  opening: List<Measures>?,
+  ballots: List<Ballot> = [],
+  proposed: List<Measures>? = none,  // a person's shares, while people vote on them
+  answers: List<Bool> = [],          // of the people who have been asked
+}
 
 // Reduces the game's lines to what the referee gives.
 pub fn figures(lines: [Text]) -> List<Text> {
@@ -17,7 +23,15 @@ pub fn figures(lines: [Text]) -> List<Text> {
 
 pub fn Referee.is_over(self) -> Bool { @ballots.any(ballot => ballot.passes()) }
 pub fn Referee.in_reach(self) -> List<Ledge> { copy @dawn[@ballots.size..] }
-pub fn Referee.is_yours_to_propose(self) -> Bool { @dawn[@ballots.size].gardener == :you }
+
+pub fn Referee.awaits_shares(self) -> Bool {
+  @dawn[@ballots.size].gardener is not :computer(_) and @proposed is none
+}
+
+// Returns the people below the proposer, from the top down.
+pub fn Referee.voters(self) -> List<Gardener> {
+  @in_reach()[1..].map(ledge => ledge.gardener).filter(gardener => gardener is not :computer(_))
+}
 
 fn Referee.computer_shares(self) -> List<Measures> {
   if @ballots.is_empty() and @opening is some(shares) { shares } else { plain.best(@in_reach()) }
@@ -33,31 +47,44 @@ pub fn Referee.scene(self) -> List<Text> {
   ledges = @in_reach()
   total = votes(plain.total_votes(ledges))
   lines.push("It takes {plain.votes_to_pass(ledges)} of the {total} in reach to pass.")
-  if not @is_yours_to_propose() { lines.push(proposal(ledges, @computer_shares())) }
+  if not @awaits_shares() {
+    lines.push(proposal(ledges, @proposed else @computer_shares()))
+  }
+
   lines
 }
 
 pub fn Referee.propose(edit self, shares: [Measures]) -> List<Text> {
-  [proposal(@in_reach(), shares)] + @put_to_vote(shares, true)
+  @proposed = copy shares
+  [proposal(@in_reach(), shares)] + @count_votes()
 }
 
 pub fn Referee.vote(edit self, accept: Bool) -> List<Text> {
-  @put_to_vote(@computer_shares(), accept)
+  @answers.push(accept)
+  @count_votes()
 }
 
-// Tells this vote, and those after it in which the person has no say.
-fn Referee.put_to_vote(edit self, shares: [Measures], you_accept: Bool) -> List<Text> {
-  ballot = Ballot { ledges: @in_reach(), shares, backers: if you_accept { [:you] } else { [] } }
+// Once everyone has answered, tells this vote, and those after it in which no person has a say.
+fn Referee.count_votes(edit self) -> List<Text> {
+  if @answers.size < @voters().size { return [] }
+  var backers = List<Gardener>()
+  for at, voter in @voters() {
+    if @answers[at] { backers.push(voter) }
+  }
+
+  ballot = Ballot { ledges: @in_reach(), shares: @proposed else @computer_shares(), backers }
   @ballots.push(ballot)
+  @proposed = none
+  @answers = []
   lines = outcome(ballot)
-  if @is_over() or has_your_move(@in_reach()) { return lines }
+  if @is_over() or has_a_persons_move(@in_reach()) { return lines }
   lines + @propose(@computer_shares())
 }
 
-// Returns the person's share of the proposal that passed.
-pub fn Referee.winnings(self) -> Measures {
+// Returns a gardener's share of the proposal that passed.
+pub fn Referee.winnings(self, gardener: Gardener) -> Measures {
   last = @ballots[@ballots.size - 1]
-  seat = last.ledges.find_where(ledge => ledge.gardener == :you) else return 0
+  seat = last.ledges.find_where(ledge => ledge.gardener == gardener) else return 0
   last.shares[seat]
 }
 
@@ -77,8 +104,8 @@ pub fn forecast(ledges: [Ledge], steps: Int) -> List<Text> {
   lines
 }
 
-pub fn has_your_move(ledges: [Ledge]) -> Bool {
-  ledges.size > 1 and ledges.any(ledge => ledge.gardener == :you)
+pub fn has_a_persons_move(ledges: [Ledge]) -> Bool {
+  ledges.size > 1 and ledges.any(ledge => ledge.gardener is not :computer(_))
 }
 
 fn proposal(ledges: [Ledge], shares: [Measures]) -> Text {
