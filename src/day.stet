@@ -138,7 +138,7 @@ pub fn Day.new(dawn: Cliff, opening: [Measures]) -> Day {
 pub fn Day.is_over(self) -> Bool {
   claim result == any turn in @turns { turn.is_passed() }
 
-  // So no day has more moves than ledges.
+  // So no day has more proposals than ledges.
   claim result or @turns.size < @dawn.ledges.size
 
   @turns.last() is some(turn) and turn.is_passed()
@@ -162,9 +162,20 @@ pub fn Day.offer(self) -> List<Measures>? {
   if @turns.is_empty() { @opening } else { reasoning.best_shares(@cliff()) }
 }
 
+spec fn Day.owes_a_vote(self, seat: Int) -> Bool {
+  0 < seat < @dawn.ledges.size - @turns.size
+    and @dawn.ledges[@turns.size + seat].gardener is not :computer(_)
+    and @vote_in(@turns.size, seat) is none
+}
+
 // Returns the highest person below the proposer who has yet to vote on its shares.
 pub fn Day.voter(self) -> Gardener? {
   require not @is_over()
+  claim (result is none) == every seat in 1..@cliff().ledges.size { not @owes_a_vote(seat) }
+  claim every seat in 1..@cliff().ledges.size {
+    (result == @cliff().ledges[seat].gardener)
+      == (@owes_a_vote(seat) and every above in 1..seat { not @owes_a_vote(above) })
+  }
 
   for ledge in @dawn.ledges[@turns.size + 1..] {
     if ledge.gardener.is_person() and @poll.vote_of(ledge.gardener) is none {

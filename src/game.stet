@@ -82,6 +82,11 @@ pub fn Game.hear(edit self, line: [u8]) -> List<Text> {
     }
   }
 
+  // A vote gets no reply until it's the last.
+  claim if not (old @day).is_over() and (old @day).offer() is not none and succeeds {
+    identical(@day, old @day) or @day.turns.size > (old @day).turns.size or result.is_empty()
+  }
+
   request = request_in(line) else fail Refusal { advice: "That line isn't text that I can read." }
   match request {
     "quit" | "q" | "exit" => {

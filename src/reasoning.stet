@@ -75,3 +75,19 @@ pub fn expectations(cliff: Cliff) -> List<Measures> {
 
   if cliff.is_last_ledge() { [0] } else { [0] + best_shares(cliff.below()) }
 }
+
+// Only votes and water count, so a person is priced just as a computer on that ledge would be.
+pub proof fn names_change_nothing(one: Cliff, other: Cliff) {
+  require one.ledges.size == other.ledges.size
+  require every at, ledge in one.ledges {
+    ledge.votes == other.ledges[at].votes and ledge.water == other.ledges[at].water
+  }
+
+  claim best_shares(one) == best_shares(other)
+  decreases one.ledges.size
+
+  if one.ledges.size > 1 { names_change_nothing(one.below(), other.below()) }
+  prove expectations(one) == expectations(other)
+  prove one.total_votes() == other.total_votes()
+  prove sellers(one, expectations(one)[1..]) == sellers(other, expectations(other)[1..])
+}

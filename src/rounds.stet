@@ -1,12 +1,16 @@
 // A match: a round for each ledge, with everyone one ledge higher each time.
-import ./cliff { Cliff, Gardener, Ledge }
+part proofs/rounds
+
+import ./cliff { Cliff, Gardener, Ledge, Measures }
 import ./day { Day }
 import ./reasoning
+import ./turn
 
 pub type Match {
   pub readonly cliff: Cliff,       // as it stands in the first round
   pub readonly rounds: List<Day>,  // those that are finished
 }
+  claim @cliff.needs_a_person()
   claim @rounds.size <= @cliff.ledges.size
   claim every at, round in @rounds { round.is_over() and is_round(round, @cliff, at) }
 
@@ -31,6 +35,7 @@ spec fn start_of(seat: Int, climbs: Int, count: Int) -> Int {
 }
 
 pub fn Match.new(cliff: Cliff) -> Match {
+  require cliff.needs_a_person()
   claim result.cliff == cliff and result.rounds.is_empty()
 
   Match { cliff, rounds: [] }
@@ -41,7 +46,7 @@ pub fn Match.is_finished(self) -> Bool { @rounds.size == @cliff.ledges.size }
 pub fn Match.next_round(self) -> Day {
   require not @is_finished()
   claim is_round(result, @cliff, @rounds.size)
-  claim if @cliff.needs_a_person() { result.is_unplayed() }
+  claim result.is_unplayed()
 
   dawn = climbed(@cliff, @rounds.size)
   Day(dawn, reasoning.best_shares(dawn))
@@ -50,6 +55,7 @@ pub fn Match.next_round(self) -> Day {
 fn climbed(first: Cliff, climbs: Size) -> Cliff {
   require climbs < first.ledges.size
   claim is_climbed(result, first, climbs)
+  claim if first.needs_a_person() { result.needs_a_person() }
 
   order = first.ledges[climbs..] + first.ledges[..climbs]
   Cliff {
@@ -68,10 +74,24 @@ pub fn Match.record(edit self, round: Day) {
   @rounds.push(round)
 }
 
+// The gardener's shares of the proposals that ended these rounds, added up.
+spec fn won(rounds: [Day], gardener: Gardener) -> Int {
+  round = rounds.last() else return 0
+  here = if round.turns.last() is some(turn) { turn.share_of(gardener) } else { 0 }
+  won(rounds[..rounds.size - 1], gardener) + here
+}
+
 // Returns what the gardener has won in the finished rounds.
 pub fn Match.total(self, gardener: Gardener) -> Int {
+  claim result == won(@rounds, gardener)
+
   var total = 0
-  for round in @rounds { total += round.winnings(gardener) }
+  for at, round in @rounds {
+    invariant total == won(@rounds[..at], gardener)
+
+    total += round.winnings(gardener)
+  }
+
   total
 }
 
@@ -82,6 +102,14 @@ pub fn Match.ranking(self) -> List<Gardener> {
 
 // Returns those with the highest total, or nobody until the match is finished.
 pub fn Match.winners(self) -> List<Gardener> {
+  claim if not @is_finished() { result.is_empty() }
+  claim every ledge in @cliff.ledges {
+    result.has(ledge.gardener)
+      == (@is_finished() and every other in @cliff.ledges {
+        won(@rounds, other.gardener) <= won(@rounds, ledge.gardener)
+      })
+  }
+
   if not @is_finished() { return [] }
   everyone = @cliff.gardeners()
   everyone.filter(gardener => everyone.all(other => @total(other) <= @total(gardener)))

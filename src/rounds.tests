@@ -31,6 +31,7 @@ test "if all play as computers would, all tie with the top ledge's water" (
   people: [Bool; 6],
 ) {
   cliff = sketch.match_cliff(people)
+  if not cliff.needs_a_person() { return }
   var contest = Match(cliff)
   while not contest.is_finished() {
     expect contest.winners().is_empty()

@@ -34,6 +34,7 @@ pub fn Series.has_next(self) -> Bool {
 
 pub fn Series.start_next(edit self) -> Day {
   require @has_next()
+  claim result.is_unplayed() and @is_at(result)
 
   match edit self {
     :week(week) => {
@@ -47,6 +48,8 @@ pub fn Series.start_next(edit self) -> Day {
 // Records a finished day, and returns what's said of it at once.
 pub fn Series.record(edit self, day: Day, hints: Size) -> List<Text> {
   require day.is_over()
+  proved require if self is :rounds(contest) { is_round(day, contest.cliff, contest.rounds.size) }
+  claim @is_at(day)
 
   match edit self {
     :week(week) => {
