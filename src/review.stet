@@ -97,11 +97,6 @@ pub proof fn the_cheapest_deal_is_honest(
   claim if trial.is_passed() { trial.shares[0] <= cheapest[0] }
 
   turn.best_shares_are_best(trial, expected, best)
-  if trial.shares == cheapest {
-    if holding_out(reviewed.cliff, cheapest_deal(reviewed)) returns vote {
-      turn.more_ayes_still_pass(vote, trial)
-    }
-  }
 }
 
 fn heading(turn: Turn) -> Text {

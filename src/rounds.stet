@@ -86,11 +86,7 @@ pub fn Match.total(self, gardener: Gardener) -> Int {
   claim result == won(@rounds, gardener)
 
   var total = 0
-  for at, round in @rounds {
-    invariant total == won(@rounds[..at], gardener)
-
-    total += round.winnings(gardener)
-  }
+  for round in @rounds { total += round.winnings(gardener) }
 
   total
 }

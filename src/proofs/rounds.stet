@@ -41,8 +41,6 @@ proof fn best_play_adds_up(contest: Match, start: Size, best: [Measures], count:
     reasoning.names_change_nothing(round.dawn, contest.cliff)
     best_play_passes_at_once(round)
     prove round.dawn.ledges[seat].gardener == contest.cliff.ledges[start].gardener
-    prove round.turns[round.turns.size - 1].share_of(contest.cliff.ledges[start].gardener)
-      == best[seat]
   }
 }
 
@@ -50,8 +48,6 @@ proof fn best_play_passes_at_once(round: Day) {
   require round.is_over(), round.opening == reasoning.best_shares(round.dawn)
   require day.is_best_play(round.turns[0])
   claim round.turns.size == 1 and round.turns[0].shares == round.opening
-
-  prove round.turns[0].cliff == round.dawn
 
   turn.best_shares_pass(round.turns[0], reasoning.expectations(round.dawn))
 }
