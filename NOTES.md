@@ -38,5 +38,6 @@
 - In shares, only the whole words `me` and `you` mean the proposer. A whole name means its owner, and any other start of a name has to fit just one gardener in the match, counting those left above.
 - A gardener may be named after a command, such as Cliff. `cliff` by itself is the command, and `cliff 5` is a share.
 - Hints are shared: each shows one more step, whoever asks, and they start over each round.
+- Between rounds, as between days, only Enter, `next`, `rules` and `quit` do anything.
 - Reviews wait until the match ends or is left. Each person's vote is judged with all other votes as they were cast.
 - The highest total wins, person or computer, and equal highest totals tie. A match that's left early has no winner, and its unfinished round counts for nothing.

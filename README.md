@@ -7,7 +7,8 @@ backward from the last ledge to price their votes.
 
 You play a week of seven cliffs, growing from three gardeners to six. On some days you buy a
 majority, and on others you judge an offer. After each day a review shows the backward reasoning,
-everyone's price and who could have been won over more cheaply.
+everyone's price and who could have been won over more cheaply. Or play a match with friends at one
+keyboard, on a cliff of your own.
 
 ## Playing
     stet build
@@ -34,8 +35,34 @@ and you keep 29.
 | `hint` | see one more step of the backward reasoning |
 | `cliff`, `rules`, `quit` | see the cliff or the rules again, or stop |
 
+## A match with friends
+    tmp/main --match examples/friends.txt
+
+The file has a line for each ledge, from the top: name, votes, water, and `computer` unless a person
+plays. That one is:
+
+    Ann 3 39
+    Dill 4 30 computer
+    Bo 6 20
+
+Ann types `dill 10`, Bo types `no`, and it passes by 7 votes to 6. Enter starts the second round,
+with Dill on top and Ann at the bottom.
+
+- **The file** has 2 to 6 ledges, and at least one person. A name is 1 to 12 letters, A to Z.
+  Ignoring capitals, names differ, and none is `you` or `me`. Votes and water are from 1 to 100, and
+  each ledge has at least 6 less water than the one above. Any other file, or `--match` with
+  `--seed` or `--day`, exits with 2 and says why.
+- **Rounds.** There's one for each ledge, played like a day. Then everyone climbs one ledge, and the
+  top gardener goes to the bottom. Votes and water stay with the ledges. Computers never guess.
+- **Bargaining.** Each person below the proposer is asked in turn, and the game shows no vote until
+  all are cast. Your terminal still shows what's typed, so look away if votes are to be secret. In
+  shares, `me` and `you` mean the proposer, and a start of a name has to fit just one gardener.
+- **The end.** Standings follow each round, and the reviews wait until the match ends. The highest
+  total wins. If you quit early, the finished rounds are reviewed, and nobody wins.
+
 ## What's proved
-These hold on every cliff and for every way to play, whenever the code returns an answer.
+These hold on every cliff and for every way to play, whenever the code returns an answer. What's
+said of a day holds for a round of a match too, apart from the day's best and dealing.
 
 - **Shares.** Every proposal that's voted on has a whole, nonnegative share for each gardener in
   reach and nobody else, and they add up to exactly the water remaining.
@@ -47,13 +74,19 @@ These hold on every cliff and for every way to play, whenever the code returns a
   makes none for you, unless you're alone on the last ledge. `hint`, `cliff` and `rules` cost no
   water, and a line that the game refuses changes nothing. Trimming your line, ignoring its
   capitals, and which lines are read as which shares are only tested.
+- **Several people.** The one who's asked is the highest person below the proposer who has yet to
+  vote. Their answer is their own vote and nobody else's, and earlier votes stand. A proposal is
+  decided only once each of them has voted, and until then a vote gets no reply. That the prompt
+  names that person, and that `cliff` and `hint` give no vote away, is only tested.
 - **Falls.** The water falls only after a rejection, by one ledge, and never off the last. So every
   day ends with the water shared, after no more proposals than it has ledges.
 - **Computers' proposals.** A computer can always afford a majority, and below the top ledge it
-  proposes the best shares. Those pass, and no shares that pass leave their proposer more, if
-  everyone votes as a computer does. Which of two equally cheap majorities it picks is only tested.
+  proposes the best shares. In a match it does on the top ledge too. Those pass, and no shares that
+  pass leave their proposer more, if everyone votes as a computer does. They depend on votes and
+  water alone, and not on who is a person. Which of two equally cheap majorities it picks is only
+  tested.
 - **Waiting.** After any fall, the next proposal passes and pays each gardener just what it expected
-  from waiting, if you make the move that a computer would. That includes its pick between equally
+  from waiting, if people move as computers would. That includes its pick between equally
   cheap majorities (see NOTES.md).
 - **The day's best.** You win your share of the proposal that passed, or nothing if you were left
   above. No play wins more than the day's "best", and following the backward reasoning wins just
@@ -61,6 +94,11 @@ These hold on every cliff and for every way to play, whenever the code returns a
 - **The review.** If everyone holds out for their price, the deal that it calls cheapest passes, and
   none that passes leaves the proposer more. Which of several equally cheap deals it shows, its
   table and its sentences are only tested.
+- **A match.** After each round everyone climbs one ledge, and votes and water stay. So in a
+  finished match everyone has stood on every ledge exactly once. Each total is the sum of that
+  gardener's shares of the proposals that passed. The winners are just those with the highest total,
+  and an unfinished match has none. If all play as computers would, each total is the top ledge's
+  water. Printing the standings and the winners, and their order, is only tested.
 - **Dealing.** On a dealt cliff nobody has half of the votes, the last ledge gets 8 to 20 measures,
   and each drop evaporates 7 to 14. If you start below the top, waiting is worth at least 6 measures
   to you, the first offer misses that by 1 to 3, and your vote decides it. That dealing always finds
@@ -69,9 +107,10 @@ These hold on every cliff and for every way to play, whenever the code returns a
 ## What's only tested, or checked as it runs
 - Tested against a plain version of the rules (src/plain.tests and src/referee.tests): the backward
   reasoning, the figures in each scene, vote and hint however far the water has fallen, that each
-  vote you had a part in gets its review, and what that review says.
-- Tested in other ways: the layout of the screens, the week's summary, the command line, that a seed
-  repeats its week, that a majority costs at least a fifth of the water when you start on top, and
-  that no line crashes the game.
+  vote a person had a part in gets its review, and what that review says. Whole matches are too,
+  with their standings and what leaving at any point shows.
+- Tested in other ways: the layout of the screens, the week's summary, the command line, reading a
+  match's file, that a seed repeats its week, that a majority costs at least a fifth of the water
+  when you start on top, and that no line crashes the game.
 - Checked whenever a cliff is made: that each ledge has less water than the one above, and that
   nobody stands on two ledges. The proofs rely on both.

@@ -79,3 +79,9 @@ test "any file is read or explained" (start: Bool, rest: List<u8>) {
     return
   }
 }
+
+const readme_example: [u8] = embed "../examples/friends.txt"
+
+test "the example that README.md plays is the cliff that it shows" {
+  expect read_cliff(readme_example) == named_cliff("Ann Dill* Bo", [3, 4, 6], [39, 30, 20])
+}
