@@ -67,8 +67,7 @@ fn climbed(first: Cliff, climbs: Size) -> Cliff {
 }
 
 pub fn Match.record(edit self, round: Day) {
-  require round.is_over()
-  proved require is_round(round, @cliff, @rounds.size)
+  proved require round.is_over(), is_round(round, @cliff, @rounds.size)
   claim @cliff == old @cliff and @rounds == old @rounds + [round]
 
   @rounds.push(round)
@@ -99,6 +98,7 @@ pub fn Match.ranking(self) -> List<Gardener> {
 // Returns those with the highest total, or nobody until the match is finished.
 pub fn Match.winners(self) -> List<Gardener> {
   claim if not @is_finished() { result.is_empty() }
+  claim every winner in result { @cliff.seat_of(winner) is not none }
   claim every ledge in @cliff.ledges {
     result.has(ledge.gardener)
       == (@is_finished() and every other in @cliff.ledges {
