@@ -1,7 +1,7 @@
 # Notes
 
 ## Open questions about the spec
-- **Should a match hide the `yes` or `no` that a person types?** The game shows no vote until all are cast, but it reads whole lines, and the terminal echoes them. So the next voter can see the answer above their prompt. The alternative is to turn the echo off while a vote is typed.
+- **Should `undo` reach back past a rejection?** It was asked to take back any move of the round. But a rejection shows everyone's vote, so whoever was asked again would vote knowing the others', against rule 9. That goes for a lone person too, who has seen the computers' votes. So rule 9 is kept, and `undo` stops at the last fall. The price is that a slip in the last vote on a proposal always stands. Reaching further means relaxing rule 9.
 
 ## Rules that must always hold
 1. Shares are whole measures, none is negative, and they add up to exactly the water remaining.
@@ -14,6 +14,7 @@
 8. In a finished match everyone has stood on every ledge exactly once, and each total is just what that gardener won. If all play as computers would, all tie with the top ledge's water.
 9. Each person in reach casts their own vote, once for each proposal by another, and nobody else votes for them. No vote is shown until all are cast.
 10. In a match a computer never guesses. It prices people as it prices other computers, and proposes its best shares on every ledge.
+11. Once a move is taken back, the match goes on just as if it had never been typed. Only a person's own proposal or vote is ever taken back, and never once the votes on that proposal have been shown.
 
 ## Other rules
 - Between equally cheap majorities, a computer picks the one with the nearest gardener that the other lacks. The review holds a proposal against whichever of them has the most water in common with it, so a person is never faulted for picking one over another.
@@ -35,8 +36,11 @@
 ### In a match
 - In the file, `computer` is in lower case, and a number is just digits. A seventh ledge is a bad line, and so is the later of two lines that clash. Too few ledges, or no person, is no line's fault.
 - Everyone below the proposer is asked from the top down, even if the result is already certain.
+- The terminal's echo is left alone, so a typed `yes` or `no` stays on the screen. README.md warns of it.
+- Anyone may type `undo`, at any prompt in a round. It takes back the latest move on the water's ledge, says whose it was but not how they voted, and asks that person again. With no such move, it says "There's nothing to take back."
+- `hint`, `cliff`, `rules` and refused lines aren't moves, so `undo` passes over them, and hints carry on from where they were.
 - In shares, only the whole words `me` and `you` mean the proposer. A whole name means its owner, and any other start of a name has to fit just one gardener in the match, counting those left above.
-- A gardener may be named after a command, such as Cliff. `cliff` by itself is the command, and `cliff 5` is a share.
+- A gardener may be named after a command, such as Cliff or Undo. `cliff` by itself is the command, and `cliff 5` is a share.
 - Hints are shared: each shows one more step, whoever asks, and they start over each round.
 - Between rounds, as between days, only Enter, `next`, `rules` and `quit` do anything.
 - Reviews wait until the match ends or is left. Each person's vote is judged with all other votes as they were cast.
