@@ -38,13 +38,17 @@ pub type Day {
 // that no screen can show a vote before all are cast.
 data Poll {
   proposed: List<Measures>? = none,  // the shares, if a person proposed them
-  backers: List<Gardener> = [],
-  refusers: List<Gardener> = [],
+  votes: List<Vote> = [],            // in the order that they were cast
 }
 
+data Vote { voter: Gardener, accept: Bool }
+
 fn Poll.vote_of(self, gardener: Gardener) -> Bool? {
-  if @backers.has(gardener) { true } else if @refusers.has(gardener) { false } else { none }
+  @votes.first_where(vote => vote.voter == gardener)?.accept
 }
+
+// Who made a move, and of which kind. It leaves out how they voted, which is still private.
+pub type Move = proposal(Gardener) | vote(Gardener)
 
 // Says whether a person has a proposal to make or a vote to cast, with these ledges in reach.
 spec fn is_a_persons_move(ledges: [Ledge]) -> Bool {
@@ -201,8 +205,19 @@ pub fn Day.vote(edit self, accept: Bool) {
   claim @is_a_vote_after(old self, accept)
 
   voter = @voter() else panic("an offer only waits for a person's vote")
-  if accept { @poll.backers.push(voter) } else { @poll.refusers.push(voter) }
+  @poll.votes.push(Vote { voter, accept })
   if @voter() is none { @count_votes() }
+}
+
+// Takes back the last move on the water's ledge, or returns none if no person has made one there.
+// Moves on higher ledges stand: their votes have been shown, so nobody could be asked again fairly.
+pub fn Day.take_back(edit self) -> Move? {
+  require not @is_over()
+
+  if @poll.votes.pop() is some(vote) { return :vote(vote.voter) }
+  if @poll.proposed is none { return none }
+  @poll.proposed = none
+  :proposal(@cliff().proposer())
 }
 
 fn Day.count_votes(edit self) {
@@ -210,7 +225,9 @@ fn Day.count_votes(edit self) {
   proved require @voter() is none
 
   shares = @offer() else panic("there's an offer")
-  turn = Turn(@cliff(), shares, @poll.backers)
+  cliff = @cliff()
+  backers = cliff.gardeners().filter(gardener => @poll.vote_of(gardener) == true)
+  turn = Turn(cliff, shares, backers)
   @poll = Poll {}
   @turns.push(turn)
   @play_on()

@@ -142,3 +142,35 @@ test "after a fall, those still in reach vote afresh" {
   for accept in [false, true] { day.vote(accept) }
   expect day.is_over() and day.turns[1].ayes == [true, false, true]
 }
+
+test "moves are taken back from the last, and each leaves the day as it was before" {
+  unplayed = day_on(named_cliff("Ann Bo Dill* Cy Di", [1, 1, 1, 1, 1], [50, 40, 30, 20, 10]))
+  var proposed = copy unplayed
+  proposed.propose([50, 0, 0, 0, 0])
+  var voted = copy proposed
+  voted.vote(each(true, false))
+  var day = copy voted
+  day.vote(each(true, false))
+
+  expect day.take_back() == :vote(:person("Cy")) and day == voted
+  expect day.take_back() == :vote(:person("Bo")) and day == proposed
+  expect day.take_back() == :proposal(:person("Ann")) and day == unplayed
+  expect day.take_back() is none and day == unplayed
+}
+
+test "a computer's proposal is never taken back" {
+  unplayed = day_on(named_cliff("Dill* Ann Bo", [3, 4, 6], [39, 30, 20]))
+  var day = copy unplayed
+  day.vote(true)
+  expect day.take_back() == :vote(:person("Ann"))
+  expect day.take_back() is none and day == unplayed and day.offer() == [29, 10, 0]
+}
+
+test "votes that have been shown are never taken back" {
+  names = each("Ann Bo Cy", "Ann Dill* Cy", "Fern* Bo Cy", "Fern* Dill* Cy")
+  var day = day_on(named_cliff(names, [1, 2, 4], [30, 20, 10]))
+  if day.offer() is none { day.propose([30, 0, 0]) }
+  while day.turns.is_empty() { day.vote(false) }
+  fallen = day
+  expect day.take_back() is none and day == fallen
+}
