@@ -57,6 +57,10 @@ with Dill on top and Ann at the bottom.
 - **Bargaining.** Each person below the proposer is asked in turn, and the game shows no vote until
   all are cast. Your terminal still shows what's typed, so look away if votes are to be secret. In
   shares, `me` and `you` mean the proposer, and a start of a name has to fit just one gardener.
+- **Slips.** `undo` takes back the last proposal or vote that a person typed, and asks them again.
+  Type it again for the move before that. Once the votes on a proposal have been shown, it and its
+  votes stand, so the last vote is always final. A computer's proposal is never taken back, and a
+  week has no `undo`.
 - **The end.** Standings follow each round, and the reviews wait until the match ends. The highest
   total wins. If you quit early, the finished rounds are reviewed, and nobody wins.
 

@@ -130,6 +130,23 @@ pub spec fn Day.is_a_move_after(self, before: Day) -> Bool {
     }
 }
 
+// Says whether a person has made a move on the water's ledge.
+pub spec fn Day.has_an_open_move(self) -> Bool { @poll != Poll {} }
+
+// Says whether this is the day `before`, without the last move on the water's ledge.
+pub spec fn Day.is_a_move_back_from(self, before: Day) -> Bool {
+  votes = before.poll.votes
+  before.has_an_open_move()
+    and @dawn == before.dawn
+    and @opening == before.opening
+    and @turns == before.turns
+    and if votes.is_empty() {
+      @poll == Poll {}
+    } else {
+      @poll.proposed == before.poll.proposed and @poll.votes == votes[..votes.size - 1]
+    }
+}
+
 pub fn Day.new(dawn: Cliff, opening: [Measures]) -> Day {
   require dawn.is_divided_by(opening)
   claim result.dawn == dawn and result.opening == opening and result.has_played_on(0)

@@ -6,7 +6,7 @@ import ./rounds { Match }
 import ./screens
 import ./series { Series, Week }
 import ./shares { read_shares }
-import ./wording { addressed, measures }
+import ./wording { addressed, measures, whose }
 
 pub type Game {
   series: Series,
@@ -63,9 +63,18 @@ pub fn Game.hear(edit self, line: [u8]) -> List<Text> {
   require not @is_over()
   claim if fails { identical(self, old self) }
 
-  // A line makes one move at most, and a new day starts with none made.
-  claim identical(@day, old @day)
-    or if (old @day).is_over() { @day.is_unplayed() } else { @day.is_a_move_after(old @day) }
+  // In a round, `undo` takes back one move if there's one whose votes are yet to be shown. Any
+  // other line makes one move at most, and a new day starts with none made.
+  claim if (old self).takes_as_undo(line) {
+    if (old @day).has_an_open_move() {
+      succeeds and @day.is_a_move_back_from(old @day)
+    } else {
+      fails
+    }
+  } else {
+    identical(@day, old @day)
+      or if (old @day).is_over() { @day.is_unplayed() } else { @day.is_a_move_after(old @day) }
+  }
 
   // Looking and hints cost no water.
   claim if not (old @day).is_over() and request_in(line) is some("cliff" | "hint" | "rules") {
@@ -78,13 +87,16 @@ pub fn Game.hear(edit self, line: [u8]) -> List<Text> {
     match request_in(line) {
       some("yes" | "y" | "accept") => succeeds and @day.is_a_vote_after(old @day, true)
       some("no" | "n" | "reject") => succeeds and @day.is_a_vote_after(old @day, false)
-      else => identical(@day, old @day)
+      else => identical(@day, old @day) or (old self).takes_as_undo(line)
     }
   }
 
   // A vote gets no reply until it's the last.
   claim if not (old @day).is_over() and (old @day).offer() is not none and succeeds {
-    identical(@day, old @day) or @day.turns.size > (old @day).turns.size or result.is_empty()
+    identical(@day, old @day)
+      or (old self).takes_as_undo(line)
+      or @day.turns.size > (old @day).turns.size
+      or result.is_empty()
   }
 
   request = request_in(line) else fail Refusal { advice: "That line isn't text that I can read." }
@@ -96,6 +108,11 @@ pub fn Game.hear(edit self, line: [u8]) -> List<Text> {
     "rules" | "help" | "?" => @series.rules().lines().map(rule => "{rule}")
     else => if @day.is_over() { @rest(request) } else { @play(request) }
   }
+}
+
+// Says whether the line is `undo`, typed in a round of a match.
+spec fn Game.takes_as_undo(self, line: [u8]) -> Bool {
+  @series is :rounds(_) and not @day.is_over() and request_in(line) is some("undo")
 }
 
 // Returns none if the line isn't text.
@@ -113,6 +130,7 @@ fn Game.play(edit self, request: Str) -> List<Text> {
 
   if request == "cliff" { return @scene() }
   if request == "hint" { return @hint() }
+  if request == "undo" and @series.allows_undo() { return @undo() }
   seen = @day.turns.size
 
   // An offer is shown before anyone is asked to vote on it, and the votes once all are cast.
@@ -149,6 +167,14 @@ fn Game.hint(edit self) -> List<Text> {
   }
 
   screens.forecast(cliff, min(@hints, ledges_below)) + [nudge]
+}
+
+fn Game.undo(edit self) -> List<Text> {
+  move = @day.take_back() else fail Refusal { advice: "There's nothing to take back." }
+  match move {
+    :proposal(proposer) => ["{whose(proposer)} proposal is taken back."]
+    :vote(voter) => ["{whose(voter)} vote is taken back."]
+  }
 }
 
 fn read_vote(request: Str) -> Bool {

@@ -469,7 +469,7 @@ test "the longest match is shown as the referee says" {
 }
 
 test "nothing that can be typed tells one earlier vote from the other" {
-  line = each("cliff", "hint", "rules", "maybe", "quit", "yes", "no")
+  line = each("cliff", "hint", "rules", "undo", "maybe", "quit", "yes", "no")
   seen = ["yes", "no"].map(vote => {
     var game = Game.match_on(named_cliff("Dill* Ann Bo Cy", [1, 2, 2, 2], [40, 30, 20, 10]))
     var lines = game.hear(vote) catch refusal { [refusal.advice] }
@@ -488,4 +488,64 @@ test "a match has rules of its own, in and between rounds" {
   _ = game.hear("keep")
   expect game.hear("rules") == rules
   expect game.hear(each("keep", "yes", "cliff", "hint")) fails Refusal { .. }
+}
+
+fn four_friends() -> Game {
+  Game.match_on(named_cliff("Ann Bo Cy Dee", [3, 2, 2, 2], [50, 40, 30, 20]))
+}
+
+test "undo says whose move it takes back, and asks them again" {
+  var game = four_friends()
+  for line in ["bo 1", "no", "maybe", "cliff", "rules"] {
+    _ = game.hear(line) catch _ { [] }
+  }
+
+  expect game.hear(each("undo", " UNDO ", "Undo")) == ["Bo's vote is taken back."]
+  expect game.prompt() == "> Bo, do you accept? Type yes or no."
+  expect game.hear("undo") == ["Ann's proposal is taken back."]
+  expect game.hear("undo") fails Refusal { advice: "There's nothing to take back." }
+  expect game == four_friends()
+}
+
+test "undo lets nobody vote again after seeing the others' votes" {
+  var game = four_friends()
+  for line in ["keep", "no", "no"] { _ = game.hear(line) }
+  expect game.hear("no").has("  Against: Bo (2), Cy (2) and Dee (2)")
+  fallen = game
+  expect game.hear("undo") fails Refusal { advice: "There's nothing to take back." }
+
+  // A move on the next ledge can be taken back, but it opens no way to those above.
+  _ = game.hear("cy 2")
+  expect game.hear("undo") == ["Bo's proposal is taken back."]
+  expect game.hear("undo") fails Refusal { advice: "There's nothing to take back." }
+  expect game == fallen
+}
+
+test "undo never reaches into a finished round" {
+  var game = four_friends()
+  for line in ["keep", "yes", "yes", "yes"] { _ = game.hear(line) }
+  expect game.hear("undo") fails Refusal { advice: "Today's water has been shared." }
+  _ = game.hear("")
+  expect game.hear("undo") fails Refusal { advice: "There's nothing to take back." }
+}
+
+test "only a match's rules list undo" {
+  var friends = four_friends(), week = Game(7, :monday)
+  expect friends.hear("rules").any(line => line.starts_with("  undo "))
+  expect not week.hear("rules").any(line => line.contains("undo"))
+}
+
+test "a week refuses undo as it does any other word" {
+  var game = Game(7, :tuesday)
+  expect game.hear("undo") fails Refusal {
+    advice: "That isn't a vote. If you're stuck, type rules.",
+  }
+
+  _ = game.hear("no")
+  expect game.hear("undo") fails Refusal {
+    advice: "I can't read that as shares. Give each name a number, or type rules.",
+  }
+
+  _ = game.hear("dill 16")
+  expect game.hear("undo") fails Refusal { advice: "Today's water has been shared." }
 }

@@ -65,6 +65,8 @@ pub const match_rules = """
     22 5 0 3         give every share, from yours down
     keep             propose to keep it all
     yes, no          vote on someone else's shares
+    undo             take back the last proposal or vote that a person typed,
+                     unless the votes on it have been shown
     hint             see one more step of the backward reasoning
     cliff            see the cliff again
     quit             stop playing, with no winner

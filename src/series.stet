@@ -82,6 +82,8 @@ pub fn Series.rules(self) -> Str {
   if self is :week(_) { screens.rules } else { screens.match_rules }
 }
 
+pub fn Series.allows_undo(self) -> Bool { self is :rounds(_) }
+
 pub fn Series.word_for_day(self) -> Str {
   if self is :week(_) { "day" } else { "round" }
 }
