@@ -71,7 +71,7 @@ test "a match that can't start says why on standard error alone" with scenarios 
   })
 }
 
-// The rest are the cases of the ticket that added matches, which give the exact wording and layout.
+// The rest are the cases of tickets, which give the exact wording and layout.
 fn expect_output(arguments: Str, file: Str, input: Str, output: Str) {
   with_game(() => {
     write_file("match.txt", file)
@@ -723,6 +723,484 @@ test "a week reads names as it always has" with scenarios {
       In all   29    29      0
 
     Your garden is in full bloom.
+    To play these cliffs again, start with --seed 7.
+    """
+  expect_output("--seed 7", file, input, output)
+}
+
+// These are the cases of the ticket that added undo.
+
+test "a slip in a proposal is taken back, but nothing between rounds or of a computer's"
+    with scenarios {
+  file = "Ann 3 39\nDill 4 30 computer\nBo 6 20\n"
+  input = "dill 1\nundo\ndill 10\nno\nundo\n\nundo\nquit\n"
+  output = """
+    SHARING THE VANISHING WATERFALL
+
+    Type rules for the details, hint for help with the reasoning, or quit.
+
+    === Round 1 of 3 ===
+            votes  water
+      Ann       3     39  ##~~~~~~~~~~~~~ <- now
+      Dill      4     30  ####..........
+      Bo        6     20  ######.......
+
+    It takes 7 of the 13 votes in reach to pass.
+    > Ann, share out 39 measures, as in "bo 5". You keep the rest.
+
+    Ann proposes: Ann 38, Dill 1, Bo 0.
+    > Bo, do you accept? Type yes or no.
+    Ann's proposal is taken back.
+    > Ann, share out 39 measures, as in "bo 5". You keep the rest.
+
+    Ann proposes: Ann 29, Dill 10, Bo 0.
+    > Bo, do you accept? Type yes or no.
+      For:     Ann (3) and Dill (4)
+      Against: Bo (6)
+    Passed, by 7 votes to 6.
+
+    --- Standings ---
+      round   1  in all
+      Ann    29      29
+      Dill   10      10
+      Bo      0       0
+    > Press Enter for the next round, or type quit.
+    Today's water has been shared.
+    > Press Enter for the next round, or type quit.
+
+    === Round 2 of 3 ===
+            votes  water
+      Dill      3     39  ##~~~~~~~~~~~~~ <- now
+      Bo        4     30  ####..........
+      Ann       6     20  ######.......
+
+    It takes 7 of the 13 votes in reach to pass.
+    Dill proposes: Dill 29, Bo 10, Ann 0.
+    > Bo, do you accept? Type yes or no.
+    There's nothing to take back.
+    > Bo, do you accept? Type yes or no.
+
+    --- Review of round 1 ---
+    Working backward, each proposer's best shares are:
+      If it reaches  water  Ann  Dill  Bo
+      Bo                20    -     -  20
+      Dill              30    -     9  21
+      Ann               39   29    10   0
+
+    Ann needed 4 votes from below.
+            votes  by waiting  price  offered  cheapest deal
+      Dill      4           9     10       10             10
+      Bo        6          21     22        0              0
+    No majority was cheaper.
+    Bo's vote couldn't change the result.
+
+    --- Standings ---
+      round   1  in all
+      Ann    29      29
+      Dill   10      10
+      Bo      0       0
+
+    The match is unfinished, so nobody wins.
+    """
+  expect_output("--match match.txt", file, input, output)
+}
+
+test "a vote is taken back, and the review knows nothing of it" with scenarios {
+  file = "Ann 3 50\nBo 2 40\nCy 2 30\nDee 2 20\n"
+  input = "bo 10 cy 10\nno\nno\nundo\nyes\nyes\nquit\n"
+  output = """
+    SHARING THE VANISHING WATERFALL
+
+    Type rules for the details, hint for help with the reasoning, or quit.
+
+    === Round 1 of 4 ===
+           votes  water
+      Ann      3     50  ##~~~~~~~~~~~~~~~~~ <- now
+      Bo       2     40  ####..............
+      Cy       2     30  ######..........
+      Dee      2     20  ########.......
+
+    It takes 5 of the 9 votes in reach to pass.
+    > Ann, share out 50 measures, as in "dee 5". You keep the rest.
+
+    Ann proposes: Ann 30, Bo 10, Cy 10, Dee 0.
+    > Bo, do you accept? Type yes or no.
+    > Cy, do you accept? Type yes or no.
+    > Dee, do you accept? Type yes or no.
+    Cy's vote is taken back.
+    > Cy, do you accept? Type yes or no.
+    > Dee, do you accept? Type yes or no.
+      For:     Ann (3), Cy (2) and Dee (2)
+      Against: Bo (2)
+    Passed, by 7 votes to 2.
+
+    --- Standings ---
+      round   1  in all
+      Ann    30      30
+      Bo     10      10
+      Cy     10      10
+      Dee     0       0
+    > Press Enter for the next round, or type quit.
+
+    --- Review of round 1 ---
+    Working backward, each proposer's best shares are:
+      If it reaches  water  Ann  Bo  Cy  Dee
+      Dee               20    -   -   -   20
+      Cy                30    -   -   9   21
+      Bo                40    -  30  10    0
+      Ann               50   49   0   0    1
+
+    Ann needed 2 votes from below.
+           votes  by waiting  price  offered  cheapest deal
+      Bo       2          30     31       10              0
+      Cy       2          10     11       10              0
+      Dee      2           0      1        0              1
+    At these prices, the cheapest majority was with Dee.
+    It costs 1, and leaves Ann 49.
+    Bo's vote couldn't change the result.
+    Cy's vote couldn't change the result.
+    Dee's vote couldn't change the result.
+
+    --- Standings ---
+      round   1  in all
+      Ann    30      30
+      Bo     10      10
+      Cy     10      10
+      Dee     0       0
+
+    The match is unfinished, so nobody wins.
+    """
+  expect_output("--match match.txt", file, input, output)
+}
+
+test "undo passes over hints and refused lines, back to the start of the round" with scenarios {
+  file = "Ann 3 50\nBo 2 40\nCy 2 30\nDee 2 20\n"
+  input = "bo 5\nyes\nhint\nno\nmaybe\nundo\n UNDO \nundo\nundo\ncliff\nhint\nquit\n"
+  output = """
+    SHARING THE VANISHING WATERFALL
+
+    Type rules for the details, hint for help with the reasoning, or quit.
+
+    === Round 1 of 4 ===
+           votes  water
+      Ann      3     50  ##~~~~~~~~~~~~~~~~~ <- now
+      Bo       2     40  ####..............
+      Cy       2     30  ######..........
+      Dee      2     20  ########.......
+
+    It takes 5 of the 9 votes in reach to pass.
+    > Ann, share out 50 measures, as in "dee 5". You keep the rest.
+
+    Ann proposes: Ann 45, Bo 5, Cy 0, Dee 0.
+    > Bo, do you accept? Type yes or no.
+    > Cy, do you accept? Type yes or no.
+    Working backward, each proposer's best shares are:
+      If it reaches  water  Ann  Bo  Cy  Dee
+      Dee               20    -   -   -   20
+    Carry on from there, or type hint for the next step.
+    > Cy, do you accept? Type yes or no.
+    > Dee, do you accept? Type yes or no.
+    That isn't a vote. If you're stuck, type rules.
+    > Dee, do you accept? Type yes or no.
+    Cy's vote is taken back.
+    > Cy, do you accept? Type yes or no.
+    Bo's vote is taken back.
+    > Bo, do you accept? Type yes or no.
+    Ann's proposal is taken back.
+    > Ann, share out 50 measures, as in "dee 5". You keep the rest.
+    There's nothing to take back.
+    > Ann, share out 50 measures, as in "dee 5". You keep the rest.
+           votes  water
+      Ann      3     50  ##~~~~~~~~~~~~~~~~~ <- now
+      Bo       2     40  ####..............
+      Cy       2     30  ######..........
+      Dee      2     20  ########.......
+
+    It takes 5 of the 9 votes in reach to pass.
+    > Ann, share out 50 measures, as in "dee 5". You keep the rest.
+    Working backward, each proposer's best shares are:
+      If it reaches  water  Ann  Bo  Cy  Dee
+      Dee               20    -   -   -   20
+      Cy                30    -   -   9   21
+    Carry on from there, or type hint for the next step.
+    > Ann, share out 50 measures, as in "dee 5". You keep the rest.
+
+    The match is unfinished, so nobody wins.
+    """
+  expect_output("--match match.txt", file, input, output)
+}
+
+test "a vote on a computer's proposal is taken back, but not the proposal" with scenarios {
+  file = "Dill 3 39 computer\nAnn 4 30\nBo 6 20\n"
+  input = "undo\nno\nundo\nundo\nyes\nno\nquit\n"
+  output = """
+    SHARING THE VANISHING WATERFALL
+
+    Type rules for the details, hint for help with the reasoning, or quit.
+
+    === Round 1 of 3 ===
+            votes  water
+      Dill      3     39  ##~~~~~~~~~~~~~ <- now
+      Ann       4     30  ####..........
+      Bo        6     20  ######.......
+
+    It takes 7 of the 13 votes in reach to pass.
+    Dill proposes: Dill 29, Ann 10, Bo 0.
+    > Ann, do you accept? Type yes or no.
+    There's nothing to take back.
+    > Ann, do you accept? Type yes or no.
+    > Bo, do you accept? Type yes or no.
+    Ann's vote is taken back.
+    > Ann, do you accept? Type yes or no.
+    There's nothing to take back.
+    > Ann, do you accept? Type yes or no.
+    > Bo, do you accept? Type yes or no.
+      For:     Dill (3) and Ann (4)
+      Against: Bo (6)
+    Passed, by 7 votes to 6.
+
+    --- Standings ---
+      round   1  in all
+      Dill   29      29
+      Ann    10      10
+      Bo      0       0
+    > Press Enter for the next round, or type quit.
+
+    --- Review of round 1 ---
+    Working backward, each proposer's best shares are:
+      If it reaches  water  Dill  Ann  Bo
+      Bo                20     -    -  20
+      Ann               30     -    9  21
+      Dill              39    29   10   0
+
+    Dill needed 4 votes from below.
+           votes  by waiting  price  offered  cheapest deal
+      Ann      4           9     10       10             10
+      Bo       6          21     22        0              0
+    No majority was cheaper.
+    Ann was right to accept 10, since waiting was worth 9.
+    Bo's vote couldn't change the result.
+
+    --- Standings ---
+      round   1  in all
+      Dill   29      29
+      Ann    10      10
+      Bo      0       0
+
+    The match is unfinished, so nobody wins.
+    """
+  expect_output("--match match.txt", file, input, output)
+}
+
+test "moves are taken back after a fall" with scenarios {
+  file = "Ann 3 50\nBo 2 40\nCy 2 30\nDee 2 20\n"
+  input = "keep\nno\nno\nno\ncy 2\nyes\nundo\nundo\ncy 20\nyes\nno\nquit\n"
+  output = """
+    SHARING THE VANISHING WATERFALL
+
+    Type rules for the details, hint for help with the reasoning, or quit.
+
+    === Round 1 of 4 ===
+           votes  water
+      Ann      3     50  ##~~~~~~~~~~~~~~~~~ <- now
+      Bo       2     40  ####..............
+      Cy       2     30  ######..........
+      Dee      2     20  ########.......
+
+    It takes 5 of the 9 votes in reach to pass.
+    > Ann, share out 50 measures, as in "dee 5". You keep the rest.
+
+    Ann proposes: Ann 50, Bo 0, Cy 0, Dee 0.
+    > Bo, do you accept? Type yes or no.
+    > Cy, do you accept? Type yes or no.
+    > Dee, do you accept? Type yes or no.
+      For:     Ann (3)
+      Against: Bo (2), Cy (2) and Dee (2)
+    Rejected, with 3 votes to 6. Ann stays above, out of reach.
+    The water falls to Bo's ledge, and shrinks to 40 measures.
+
+           votes  water
+      Ann      -      -  ## left above
+      Bo       2     40  ####~~~~~~~~~~~~~~ <- now
+      Cy       2     30  ######..........
+      Dee      2     20  ########.......
+
+    It takes 4 of the 6 votes in reach to pass.
+    > Bo, share out 40 measures, as in "dee 5". You keep the rest.
+
+    Bo proposes: Bo 38, Cy 2, Dee 0.
+    > Cy, do you accept? Type yes or no.
+    > Dee, do you accept? Type yes or no.
+    Cy's vote is taken back.
+    > Cy, do you accept? Type yes or no.
+    Bo's proposal is taken back.
+    > Bo, share out 40 measures, as in "dee 5". You keep the rest.
+
+    Bo proposes: Bo 20, Cy 20, Dee 0.
+    > Cy, do you accept? Type yes or no.
+    > Dee, do you accept? Type yes or no.
+      For:     Bo (2) and Cy (2)
+      Against: Dee (2)
+    Passed, by 4 votes to 2.
+
+    --- Standings ---
+      round   1  in all
+      Bo     20      20
+      Cy     20      20
+      Ann     0       0
+      Dee     0       0
+    > Press Enter for the next round, or type quit.
+
+    --- Review of round 1 ---
+    Working backward, each proposer's best shares are:
+      If it reaches  water  Ann  Bo  Cy  Dee
+      Dee               20    -   -   -   20
+      Cy                30    -   -   9   21
+      Bo                40    -  30  10    0
+      Ann               50   49   0   0    1
+
+    Ann needed 2 votes from below.
+           votes  by waiting  price  offered  cheapest deal
+      Bo       2          30     31        0              0
+      Cy       2          10     11        0              0
+      Dee      2           0      1        0              1
+    At these prices, the cheapest majority was with Dee.
+    It costs 1, and leaves Ann 49.
+    Bo was right to refuse 0, since waiting was worth 30.
+    Cy was right to refuse 0, since waiting was worth 10.
+    Dee was free to refuse 0, since waiting was worth 0.
+
+    Bo needed 2 votes from below.
+           votes  by waiting  price  offered  cheapest deal
+      Cy       2           9     10       20             10
+      Dee      2          21     22        0              0
+    At these prices, the cheapest majority was with Cy.
+    It costs 10, and leaves Bo 30.
+    Cy was right to accept 20, since waiting was worth 9.
+    Dee's vote couldn't change the result.
+
+    --- Standings ---
+      round   1  in all
+      Bo     20      20
+      Cy     20      20
+      Ann     0       0
+      Dee     0       0
+
+    The match is unfinished, so nobody wins.
+    """
+  expect_output("--match match.txt", file, input, output)
+}
+
+test "a gardener may be named Undo" with scenarios {
+  file = "Ann 1 100\nUndo 2 10\n"
+  input = "undo 5\nundo\nundo 11\nyes\n\nann 11\nundo\nkeep\nyes\n"
+  output = """
+    SHARING THE VANISHING WATERFALL
+
+    Type rules for the details, hint for help with the reasoning, or quit.
+
+    === Round 1 of 2 ===
+            votes  water
+      Ann       1    100  ##~~~~~~~~~~~~~~~~~~~~~~~~~~~~~~~~~~ <- now
+      Undo      2     10  ####....
+
+    It takes 2 of the 3 votes in reach to pass.
+    > Ann, share out 100 measures, as in "undo 5". You keep the rest.
+
+    Ann proposes: Ann 95, Undo 5.
+    > Undo, do you accept? Type yes or no.
+    Ann's proposal is taken back.
+    > Ann, share out 100 measures, as in "undo 5". You keep the rest.
+
+    Ann proposes: Ann 89, Undo 11.
+    > Undo, do you accept? Type yes or no.
+      For:     Ann (1) and Undo (2)
+      Against: nobody
+    Passed, by 3 votes to 0.
+
+    --- Standings ---
+      round   1  in all
+      Ann    89      89
+      Undo   11      11
+    > Press Enter for the next round, or type quit.
+
+    === Round 2 of 2 ===
+            votes  water
+      Undo      1    100  ##~~~~~~~~~~~~~~~~~~~~~~~~~~~~~~~~~~ <- now
+      Ann       2     10  ####....
+
+    It takes 2 of the 3 votes in reach to pass.
+    > Undo, share out 100 measures, as in "ann 5". You keep the rest.
+
+    Undo proposes: Undo 89, Ann 11.
+    > Ann, do you accept? Type yes or no.
+    Undo's proposal is taken back.
+    > Undo, share out 100 measures, as in "ann 5". You keep the rest.
+
+    Undo proposes: Undo 100, Ann 0.
+    > Ann, do you accept? Type yes or no.
+      For:     Undo (1) and Ann (2)
+      Against: nobody
+    Passed, by 3 votes to 0.
+
+    --- Review of round 1 ---
+    Working backward, each proposer's best shares are:
+      If it reaches  water  Ann  Undo
+      Undo              10    -    10
+      Ann              100   89    11
+
+    Ann needed 1 vote from below.
+            votes  by waiting  price  offered  cheapest deal
+      Undo      2          10     11       11             11
+    No majority was cheaper.
+    Undo was right to accept 11, since waiting was worth 10.
+
+    --- Review of round 2 ---
+    Working backward, each proposer's best shares are:
+      If it reaches  water  Undo  Ann
+      Ann               10     -   10
+      Undo             100    89   11
+
+    Undo needed 1 vote from below.
+           votes  by waiting  price  offered  cheapest deal
+      Ann      2          10     11        0             11
+    At these prices, the cheapest majority was with Ann.
+    It costs 11, and leaves Undo 89.
+    It was a mistake for Ann to accept 0, since waiting was worth 10.
+
+    --- Standings ---
+      round   1    2  in all
+      Undo   11  100     111
+      Ann    89    0      89
+
+    Undo wins, with 111 measures.
+    """
+  expect_output("--match match.txt", file, input, output)
+}
+
+test "a week has no undo" with scenarios {
+  file = ""
+  input = "undo\nquit\n"
+  output = """
+    SHARING THE VANISHING WATERFALL
+
+    The gardener at the water proposes how to share it. If most of the votes in
+    reach agree, it's shared. If not, it falls a ledge and shrinks, and the
+    proposer is left above with nothing. The others only vote for more than
+    they'd get by waiting. You have a week to win all the water you can.
+
+    Type rules for the details, hint for help with the reasoning, or quit.
+
+    === Monday ===
+             votes  water
+      You        3     39  ##~~~~~~~~~~~~~ <- now
+      Dill       4     30  ####..........
+      Elder      6     20  ######.......
+
+    It takes 7 of the 13 votes in reach to pass.
+    > Share out 39 measures, as in "elder 5". You keep the rest.
+    I can't read that as shares. Give each name a number, or type rules.
+    > Share out 39 measures, as in "elder 5". You keep the rest.
     To play these cliffs again, start with --seed 7.
     """
   expect_output("--seed 7", file, input, output)
