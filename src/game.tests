@@ -388,15 +388,17 @@ fn plain_closing(rounds: [Referee]) -> List<Text> {
   lines + ["{names} tie, with {measures(most)} each."]
 }
 
-// What a person does when asked, whether for shares or for a vote. `asks` is for a hint first.
-data Move { asks: Bool, is_best: Bool, gifts: [Measures; 6], accept: Bool }
+// What a person does when asked, whether for shares or for a vote. First they ask for a hint if
+// `asks`, and then they type undo `undos` times.
+data Move { asks: Bool, undos: Undos = 0, is_best: Bool, gifts: [Measures; 6], accept: Bool }
+type Undos = Int where 0 <= it <= 6
 
 // Plays a whole match, going round `moves`, and holds every reply against the referee's.
 fn check_match(cliff: Cliff, moves: [Move]) {
   var game = Game.match_on(cliff), reply = game.greeting()[3..].map(line => line)
   var dawn = cliff.ledges, rounds = List<Referee>(), made = 0
   for number in 1..=dawn.size {
-    var referee = Referee { dawn, opening: none }, hints = 0
+    var referee = Referee { dawn, opening: none }, hints = 0, undos_left = 12
     expect figures(reply) == ["=== Round {number} of {dawn.size} ==="] + referee.scene()
     while not referee.is_over() {
       move = moves[made % moves.size]
@@ -406,6 +408,13 @@ fn check_match(cliff: Cliff, moves: [Move]) {
         if hints < most { hints += 1 }
         hint = figures(game.hear("hint"))
         expect hint[..hint.size - 1] == forecast(referee.in_reach(), min(hints, most))
+      }
+
+      // A round only has so many, or going round `moves` might never end it.
+      for _ in 0..min(move.undos, undos_left) {
+        undos_left -= 1
+        said = game.hear("undo") catch refusal { [refusal.advice] }
+        expect said == [referee.undo()]
       }
 
       // This is what leaving would show.
@@ -466,6 +475,17 @@ test "a match on any cliff is shown as the referee says" (
 test "the longest match is shown as the referee says" {
   cliff = named_cliff("A B C D E F", [1, 1, 1, 1, 1, 100], [100, 94, 19, 13, 7, 1])
   check_match(cliff, [Move { asks: true, is_best: false, gifts: [100; 6], accept: false }])
+}
+
+test "a match is shown as the referee says, however far back each slip is noticed" {
+  cliff = named_cliff(
+    each("A B C D E F", "A* B C* D E F"),
+    [1, 1, 1, 1, 1, 100],
+    [60, 50, 40, 30, 20, 10],
+  )
+  move = Move { asks: true, is_best: false, gifts: [3; 6], accept: false }
+  slips = List.filled(each(1..=7), Move { ..move, gifts: [7; 6], accept: true })
+  check_match(cliff, slips + [Move { ..move, undos: each(1, 2, 6) }] + List.filled(9, move))
 }
 
 test "nothing that can be typed tells one earlier vote from the other" {

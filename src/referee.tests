@@ -64,6 +64,17 @@ pub fn Referee.vote(edit self, accept: Bool) -> List<Text> {
   @count_votes()
 }
 
+// Takes back the last thing that a person typed since votes were last shown, and says what it was.
+pub fn Referee.undo(edit self) -> Text {
+  if @answers.pop() is not none {
+    return "{@voters()[@answers.size].title()}'s vote is taken back."
+  }
+
+  if @proposed is none { return "There's nothing to take back." }
+  @proposed = none
+  "{@in_reach()[0].gardener.title()}'s proposal is taken back."
+}
+
 // Once everyone has answered, tells this vote, and those after it in which no person has a say.
 fn Referee.count_votes(edit self) -> List<Text> {
   if @answers.size < @voters().size { return [] }
