@@ -39,6 +39,14 @@ done | "$PROGRAM" --match match.txt > out
 expect_line '--- Review of round 6 ---'
 grep -q ' and Fbcdefghijkl tie, with 70 measures each\.$' out
 
+# The longest run of moves that can be taken back is made and taken back 20,000 times.
+{
+  yes 'keep no yes no yes undo undo undo undo undo' | head -n 20000 | tr ' ' '\n'
+  echo undo
+} | "$PROGRAM" --match match.txt > out
+[ "$(grep -c ' is taken back\.$' out)" = 100000 ] || { echo "an undo was missed"; exit 1; }
+expect_line "There's nothing to take back."
+
 echo 'Gil 1 1' >> match.txt
 status=0
 "$PROGRAM" --match match.txt > out 2> errors < /dev/null || status=$?
