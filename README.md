@@ -82,6 +82,11 @@ said of a day holds for a round of a match too, apart from the day's best and de
   vote. Their answer is their own vote and nobody else's, and earlier votes stand. A proposal is
   decided only once each of them has voted, and until then a vote gets no reply. That the prompt
   names that person, and that `cliff` and `hint` give no vote away, is only tested.
+- **Undo.** In a match, after any proposal or vote that leaves the votes uncounted, `undo` puts the
+  whole game back just as it was. It takes back one move, and leaves alone the hints, the finished
+  rounds, a computer's proposal and every vote that has been counted. It's refused if no person has
+  moved on the water's ledge. In a week or between rounds it takes nothing back. What it says,
+  including whose move it was, is only tested.
 - **Falls.** The water falls only after a rejection, by one ledge, and never off the last. So every
   day ends with the water shared, after no more proposals than it has ledges.
 - **Computers' proposals.** A computer can always afford a majority, and below the top ledge it
@@ -112,7 +117,7 @@ said of a day holds for a round of a match too, apart from the day's best and de
 - Tested against a plain version of the rules (src/plain.tests and src/referee.tests): the backward
   reasoning, the figures in each scene, vote and hint however far the water has fallen, that each
   vote a person had a part in gets its review, and what that review says. Whole matches are too,
-  with their standings and what leaving at any point shows.
+  with their standings, moves that are taken back, and what leaving at any point shows.
 - Tested in other ways: the layout of the screens, the week's summary, the command line, reading a
   match's file, that a seed repeats its week, that a majority costs at least a fifth of the water
   when you start on top, and that no line crashes the game.

@@ -33,6 +33,10 @@ pub type Day {
       and shares.size == @dawn.ledges.size - @turns.size
       and shares.sum() == @dawn.ledges[@turns.size].water
   }
+  // Nobody votes before there's a proposal.
+  claim if @poll.proposed is none and not @poll.votes.is_empty() {
+    @turns.size < @dawn.ledges.size and @dawn.ledges[@turns.size].gardener is :computer(_)
+  }
 
 // What people have said so far on the water's ledge. It stays private until it becomes a turn, so
 // that no screen can show a vote before all are cast.
@@ -211,6 +215,7 @@ pub fn Day.propose(edit self, shares: [Measures]) {
   require not @is_over(), @offer() is none
   proved require @cliff().is_divided_by(shares)
   claim @is_a_proposal_after(old self) and @shares_in((old @turns).size) == shares
+  claim if @turns.size == (old @turns).size { (old self).is_a_move_back_from(self) }
 
   @poll.proposed = copy shares
   if @voter() is none { @count_votes() }
@@ -220,6 +225,7 @@ pub fn Day.propose(edit self, shares: [Measures]) {
 pub fn Day.vote(edit self, accept: Bool) {
   require not @is_over(), @offer() is not none
   claim @is_a_vote_after(old self, accept)
+  claim if @turns.size == (old @turns).size { (old self).is_a_move_back_from(self) }
 
   voter = @voter() else panic("an offer only waits for a person's vote")
   @poll.votes.push(Vote { voter, accept })
@@ -230,6 +236,14 @@ pub fn Day.vote(edit self, accept: Bool) {
 // Moves on higher ledges stand: their votes have been shown, so nobody could be asked again fairly.
 pub fn Day.take_back(edit self) -> Move? {
   require not @is_over()
+  claim (result is none) == not (old self).has_an_open_move()
+  claim if result is none { identical(self, old self) } else { @is_a_move_back_from(old self) }
+
+  // Nobody gets to vote again on a proposal whose votes have been shown.
+  claim @turns == old @turns
+
+  // Only a person's proposal is withdrawn.
+  claim if @cliff().proposer() is :computer(_) { @offer() == (old self).offer() }
 
   if @poll.votes.pop() is some(vote) { return :vote(vote.voter) }
   if @poll.proposed is none { return none }
@@ -240,6 +254,11 @@ pub fn Day.take_back(edit self) -> Move? {
 fn Day.count_votes(edit self) {
   require not @is_over()
   proved require @voter() is none
+  claim @turns.size > (old @turns).size and @follows(old self)
+  claim @shares_in((old @turns).size) == (old self).offer()
+  claim every seat in 1..@dawn.ledges.size {
+    @vote_in((old @turns).size, seat) == (old self).vote_in((old @turns).size, seat)
+  }
 
   shares = @offer() else panic("there's an offer")
   cliff = @cliff()

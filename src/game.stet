@@ -1,4 +1,6 @@
 // A week or a match at the waterfall, as a conversation: a line comes in, and lines go out.
+part proofs/game
+
 import ./cliff { Cliff, Measures }
 import ./day { Day }
 import ./deal { Weekday, deal }
@@ -76,6 +78,14 @@ pub fn Game.hear(edit self, line: [u8]) -> List<Text> {
       or if (old @day).is_over() { @day.is_unplayed() } else { @day.is_a_move_after(old @day) }
   }
 
+  // Taking a move back leaves the hints and the finished rounds alone.
+  claim if (old self).takes_as_undo(line) { @differs_only_in_day(old self) }
+
+  // So does a move whose votes are yet to be shown, and it adds just what `undo` takes away.
+  claim if not (old self).takes_as_undo(line) and @has_an_open_move_after(old self) {
+    @differs_only_in_day(old self) and (old @day).is_a_move_back_from(@day)
+  }
+
   // Looking and hints cost no water.
   claim if not (old @day).is_over() and request_in(line) is some("cliff" | "hint" | "rules") {
     succeeds and identical(@day, old @day)
@@ -113,6 +123,15 @@ pub fn Game.hear(edit self, line: [u8]) -> List<Text> {
 // Says whether the line is `undo`, typed in a round of a match.
 spec fn Game.takes_as_undo(self, line: [u8]) -> Bool {
   @series is :rounds(_) and not @day.is_over() and request_in(line) is some("undo")
+}
+
+spec fn Game.differs_only_in_day(self, before: Game) -> Bool {
+  identical(@series, before.series) and @hints == before.hints and @has_quit == before.has_quit
+}
+
+// Says whether the day has changed since `before`, with no vote counted.
+spec fn Game.has_an_open_move_after(self, before: Game) -> Bool {
+  not before.day.is_over() and @day != before.day and @day.turns.size == before.day.turns.size
 }
 
 // Returns none if the line isn't text.
@@ -170,6 +189,8 @@ fn Game.hint(edit self) -> List<Text> {
 }
 
 fn Game.undo(edit self) -> List<Text> {
+  require not @day.is_over()
+
   move = @day.take_back() else fail Refusal { advice: "There's nothing to take back." }
   match move {
     :proposal(proposer) => ["{whose(proposer)} proposal is taken back."]
