@@ -65,8 +65,11 @@ with Dill on top and Ann at the bottom.
   total wins. If you quit early, the finished rounds are reviewed, and nobody wins.
 
 ## What's proved
-These hold on every cliff and for every way to play, whenever the code returns an answer. What's
-said of a day holds for a round of a match too, apart from the day's best and dealing.
+These hold on every cliff that the game allows, and for every way to play. What's said of a day
+holds for a round of a match too, apart from the day's best and dealing.
+
+Three things are only tested throughout: that the game doesn't crash or hang, that it keeps every
+finished day or round until the end, and that the screens show the right names and figures.
 
 - **Shares.** Every proposal that's voted on has a whole, nonnegative share for each gardener in
   reach and nobody else, and they add up to exactly the water remaining.
@@ -80,13 +83,13 @@ said of a day holds for a round of a match too, apart from the day's best and de
   capitals, and which lines are read as which shares are only tested.
 - **Several people.** The one who's asked is the highest person below the proposer who has yet to
   vote. Their answer is their own vote and nobody else's, and earlier votes stand. A proposal is
-  decided only once each of them has voted, and until then a vote gets no reply. That the prompt
-  names that person, and that `cliff` and `hint` give no vote away, is only tested.
-- **Undo.** In a match, after any proposal or vote that leaves the votes uncounted, `undo` puts the
-  whole game back just as it was. It takes back one move, and leaves alone the hints, the finished
-  rounds, a computer's proposal and every vote that has been counted. It's refused if no person has
-  moved on the water's ledge. In a week or between rounds it takes nothing back. What it says,
-  including whose move it was, is only tested.
+  decided only once each of them has voted, and until then a vote gets no reply. That `cliff`,
+  `hint` and `undo` give no vote away is only tested.
+- **Undo.** In a round of a match, while a proposal still waits for someone's vote, `undo` puts the
+  game back just as it was before the last proposal or vote that a person typed on that ledge. It
+  leaves alone the hints, the finished rounds, a computer's proposal and every vote that has been
+  counted. It's refused if no person has moved on that ledge. That it's refused between rounds and
+  in a week is only tested.
 - **Falls.** The water falls only after a rejection, by one ledge, and never off the last. So every
   day ends with the water shared, after no more proposals than it has ledges.
 - **Computers' proposals.** A computer can always afford a majority, and below the top ledge it
@@ -95,11 +98,11 @@ said of a day holds for a round of a match too, apart from the day's best and de
   water alone, and not on who is a person. Which of two equally cheap majorities it picks is only
   tested.
 - **Waiting.** After any fall, the next proposal passes and pays each gardener just what it expected
-  from waiting, if people move as computers would. That includes its pick between equally
-  cheap majorities (see NOTES.md).
+  from waiting, if people move as computers would. So where two majorities are equally cheap, a
+  person has to pick the one that a computer would (see NOTES.md).
 - **The day's best.** You win your share of the proposal that passed, or nothing if you were left
   above. No play wins more than the day's "best", and following the backward reasoning wins just
-  that. Copying those two figures to the screen and the summary is only tested.
+  that.
 - **The review.** If everyone holds out for their price, the deal that it calls cheapest passes, and
   none that passes leaves the proposer more. Which of several equally cheap deals it shows, its
   table and its sentences are only tested.
@@ -107,7 +110,7 @@ said of a day holds for a round of a match too, apart from the day's best and de
   finished match everyone has stood on every ledge exactly once. Each total is the sum of that
   gardener's shares of the proposals that passed. The winners are just those with the highest total,
   and an unfinished match has none. If all play as computers would, each total is the top ledge's
-  water. Printing the standings and the winners, and their order, is only tested.
+  water. The order of the standings is only tested.
 - **Dealing.** On a dealt cliff nobody has half of the votes, the last ledge gets 8 to 20 measures,
   and each drop evaporates 7 to 14. If you start below the top, waiting is worth at least 6 measures
   to you, the first offer misses that by 1 to 3, and your vote decides it. That dealing always finds
@@ -121,5 +124,5 @@ said of a day holds for a round of a match too, apart from the day's best and de
 - Tested in other ways: the layout of the screens, the week's summary, the command line, reading a
   match's file, that a seed repeats its week, that a majority costs at least a fifth of the water
   when you start on top, and that no line crashes the game.
-- Checked whenever a cliff is made: that each ledge has less water than the one above, and that
-  nobody stands on two ledges. The proofs rely on both.
+- Checked whenever a cliff is made: that each ledge has at least 6 less water than the one above,
+  and that nobody stands on two ledges. The proofs rely on both.
