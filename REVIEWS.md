@@ -43,3 +43,34 @@ The owner has settled both.
   totals and winners have the same gap, since they speak of the rounds that were kept.
 - It said that the proofs rely on each ledge having less water than the one above. They rely on at
   least 6 less, which is why a computer can always afford a majority.
+
+## 2027-01-09, at 6963f7b
+No bug found. The code is the same as at the review above, so this one looked where that didn't.
+
+### What was tried
+- 5,000 random matches against a separate model, for the hints' tables and the cliff's picture after
+  falls and between votes, the backward tables, and the remarks on overpaid and underpaid computers.
+  They had 50,000 lines of shares, with starts of names, mixed separators and leading zeros, and
+  names such as Al beside Ali and Alice, Yes, Hint and Young. All agreed.
+- Both "plays as before" rules, against builds from before matches (8c7a64c) and before `undo`
+  (64f5618). 1,500 weeks were the same to the byte in both. So were 1,500 matches in the second,
+  apart from the new entry in `rules`.
+- 12,000 generated match files, with odd spaces, digits and letters, byte-order marks and CR LF.
+  Each was accepted, or refused with the right line, as the ticket on matches says.
+- 20,000 seeds, for every rule of dealing in NOTES.md, the review's remarks on a guessed offer, and
+  `--day` giving the same cliff as the whole week. The slowest week took 7 ms.
+- In a real terminal: five minutes idle at a prompt, output held by Ctrl-S for over a minute, a stop
+  and a resume, a resize signal, an arrow key and nonblocking input. The match went on each time.
+- Odd file names, a slow pipe as the match file, closed or partly read input, and a full output.
+
+### For the owner to decide
+Neither breaks a stated rule, so they aren't counted as bugs.
+
+1. **One stray key ends a match for good.** `q` and `exit` quit at once, though neither README.md
+   nor `rules` lists them. With examples/friends.txt, type `dill 10`, `no`, Enter and `q`. Round 1 is
+   reviewed, nobody wins, and there's no `undo` and nothing saved. Ctrl-C ends it without even the
+   review. Should `q` ask first in a match?
+2. **A word for oneself can be read as the start of another's name.** With `Ann 3 39`,
+   `Ivy 4 30 computer` and `Bo 6 20`, Ann types `I 29 bo 10`, and proposes "Ann 0, Ivy 29, Bo 10".
+   `keep 29 bo 10` does the same if a gardener is named Keeper. That follows the rule on starts of
+   names, and `undo` mends it only while a person has yet to vote.
