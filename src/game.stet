@@ -65,6 +65,11 @@ pub fn Game.hear(edit self, line: [u8]) -> List<Text> {
   require not @is_over()
   claim if fails { identical(self, old self) }
 
+  // A match ends with its last round or on `quit`, and in no other way.
+  claim if @series is :rounds(contest) {
+    @is_over() == (contest.is_finished() or request_in(line) is some("quit"))
+  }
+
   // In a round, `undo` takes back one move if there's one whose votes are yet to be shown. Any
   // other line makes one move at most, and a new day starts with none made.
   claim if (old self).takes_as_undo(line) {

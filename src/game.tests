@@ -569,3 +569,47 @@ test "a week refuses undo as it does any other word" {
   _ = game.hear("dill 16")
   expect game.hear("undo") fails Refusal { advice: "Today's water has been shared." }
 }
+
+// Returns the game as it stands at each prompt, up to its end. People keep all and refuse all in
+// every other day or round, so that the water falls too, and otherwise give it all away and accept.
+fn at_every_prompt(take game: Game) -> List<Game> {
+  var games = List<Game>(), is_greedy = false
+  while not game.is_over() {
+    games.push(game)
+    if game.day.is_over() { is_greedy = not is_greedy }
+    line: Text = if game.day.is_over() {
+      ""
+    } else if game.day.offer() is not none {
+      if is_greedy { "no" } else { "yes" }
+    } else {
+      cliff = game.day.cliff()
+      if is_greedy { "keep" } else { "{cliff.ledges[1].gardener.name()} {cliff.water()}" }
+    }
+
+    _ = game.hear(line)
+  }
+
+  games
+}
+
+// Returns every word that the game knows, every single key, and a few other lines.
+fn stray_lines() -> List<Text> {
+  words = "quit exit rules help cliff hint undo next keep yes accept no reject stop bye qu quits"
+  keys = List.filled_by(128, code => "{Char(u8(code))}")
+  words.words().map(word => "{word}") + keys + ["", " QUIT ", " Exit ", "quit now", "me 1", "q 1"]
+}
+
+fn check_only_quit_leaves(line: Str) {
+  for before in at_every_prompt(four_friends()) {
+    var game = copy before
+    _ = game.hear(line) catch _ { [] }
+    is_left = game.is_over() and game.farewell().has("The match is unfinished, so nobody wins.")
+    expect is_left == (line.trim().lower_ascii() == "quit")
+  }
+}
+
+test "at every prompt of a match, quit leaves it and no other word or key does" {
+  for line in stray_lines() { check_only_quit_leaves(line) }
+}
+
+test "no line but quit leaves a match" (line: Text) { check_only_quit_leaves(line) }
