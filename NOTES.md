@@ -15,6 +15,7 @@
 9. Each person in reach casts their own vote, once for each proposal by another, and nobody else votes for them. No vote is shown until all are cast.
 10. In a match a computer never guesses. It prices people as it prices other computers, and proposes its best shares on every ledge.
 11. Once a move is taken back, the match goes on just as if it had never been typed. Only a person's own proposal or vote is ever taken back, and never once the votes on that proposal have been shown.
+12. A match ends early only on `quit` or the end of the input.
 
 ## Other rules
 - Between equally cheap majorities, a computer picks the one with the nearest gardener that the other lacks. The review holds a proposal against whichever of them has the most water in common with it, so a person is never faulted for picking one over another.
@@ -31,6 +32,7 @@
 - Each gardener has 1 to 6 votes, and nobody starts a day with half of them. The last ledge gets 8 to 20 measures, and each drop evaporates 7 to 14.
 - When the person starts on top, a majority costs at least a fifth of the water. When they start lower, waiting is worth at least 6 measures to them.
 - The summary counts the steps that hints showed.
+- `q` and `exit` quit too. In a match they're refused, like any line that can't be used.
 - In shares, any start of a name or of `you` will do, and so will `me`.
 
 ### In a match

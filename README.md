@@ -62,7 +62,8 @@ with Dill on top and Ann at the bottom.
   votes stand, so the last vote is always final. A computer's proposal is never taken back, and a
   week has no `undo`.
 - **The end.** Standings follow each round, and the reviews wait until the match ends. The highest
-  total wins. If you quit early, the finished rounds are reviewed, and nobody wins.
+  total wins. To leave early, type `quit` in full or end the input. The finished rounds are then
+  reviewed, and nobody wins. Ctrl-C loses the reviews, and nothing is saved.
 
 ## What's proved
 These hold on every cliff that the game allows, and for every way to play. What's said of a day
@@ -111,6 +112,9 @@ finished day or round until the end, and that the screens show the right names a
   gardener's shares of the proposals that passed. The winners are just those with the highest total,
   and an unfinished match has none. If all play as computers would, each total is the top ledge's
   water. The order of the standings is only tested.
+- **Leaving a match.** `quit` ends a match at any prompt, and no other line ends one before its last
+  round is finished. That the program asks for lines until then, or until the input ends, is only
+  tested.
 - **Dealing.** On a dealt cliff nobody has half of the votes, the last ledge gets 8 to 20 measures,
   and each drop evaporates 7 to 14. If you start below the top, waiting is worth at least 6 measures
   to you, the first offer misses that by 1 to 3, and your vote decides it. That dealing always finds

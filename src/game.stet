@@ -115,11 +115,12 @@ pub fn Game.hear(edit self, line: [u8]) -> List<Text> {
   }
 
   request = request_in(line) else fail Refusal { advice: "That line isn't text that I can read." }
+  if @series.is_left_by(request) {
+    @has_quit = true
+    return []
+  }
+
   match request {
-    "quit" | "q" | "exit" => {
-      @has_quit = true
-      []
-    }
     "rules" | "help" | "?" => @series.rules().lines().map(rule => "{rule}")
     else => if @day.is_over() { @rest(request) } else { @play(request) }
   }

@@ -157,7 +157,7 @@ test "the rules, the cliff and a hint make no move" {
   expect game.day.turns.is_empty() and not game.is_over()
 }
 
-test "every way to quit ends the game, with no move made" {
+test "every way to quit ends a week, with no move made" {
   var game = Game(7, each(Weekday.monday, Weekday.tuesday))
   expect game.hear(each("quit", "q", "exit", " Quit ")).is_empty()
   expect game.is_over() and game.day.turns.is_empty()

@@ -82,6 +82,11 @@ pub fn Series.rules(self) -> Str {
   if self is :week(_) { screens.rules } else { screens.match_rules }
 }
 
+// A week can be dealt again from its seed, but a match is gone for good, so it takes the one word.
+pub fn Series.is_left_by(self, request: Str) -> Bool {
+  request == "quit" or (self is :week(_) and request is "q" | "exit")
+}
+
 pub fn Series.allows_undo(self) -> Bool { self is :rounds(_) }
 
 pub fn Series.word_for_day(self) -> Str {
