@@ -1398,3 +1398,322 @@ test "q starts a share for Quinn, and only quit leaves" with scenarios {
     """
   expect_output("--match match.txt", file, input, output)
 }
+
+test "i doesn't give the proposer's share to Ivy" with scenarios {
+  file = "Ann 3 39\nIvy 4 30 computer\nBo 6 20\n"
+  input = "I 29 bo 10\ni10\nme 29 bo 10\nundo\niv 10\nno\nquit\n"
+  output = """
+    SHARING THE VANISHING WATERFALL
+
+    Type rules for the details, hint for help with the reasoning, or quit.
+
+    === Round 1 of 3 ===
+           votes  water
+      Ann      3     39  ##~~~~~~~~~~~~~ <- now
+      Ivy      4     30  ####..........
+      Bo       6     20  ######.......
+
+    It takes 7 of the 13 votes in reach to pass.
+    > Ann, share out 39 measures, as in "bo 5". You keep the rest.
+    Type me for your own share, or more of a gardener's name.
+    > Ann, share out 39 measures, as in "bo 5". You keep the rest.
+    Type me for your own share, or more of a gardener's name.
+    > Ann, share out 39 measures, as in "bo 5". You keep the rest.
+
+    Ann proposes: Ann 29, Ivy 0, Bo 10.
+    > Bo, do you accept? Type yes or no.
+    Ann's proposal is taken back.
+    > Ann, share out 39 measures, as in "bo 5". You keep the rest.
+
+    Ann proposes: Ann 29, Ivy 10, Bo 0.
+    > Bo, do you accept? Type yes or no.
+      For:     Ann (3) and Ivy (4)
+      Against: Bo (6)
+    Passed, by 7 votes to 6.
+
+    --- Standings ---
+      round   1  in all
+      Ann    29      29
+      Ivy    10      10
+      Bo      0       0
+    > Press Enter for the next round, or type quit.
+
+    --- Review of round 1 ---
+    Working backward, each proposer's best shares are:
+      If it reaches  water  Ann  Ivy  Bo
+      Bo                20    -    -  20
+      Ivy               30    -    9  21
+      Ann               39   29   10   0
+
+    Ann needed 4 votes from below.
+           votes  by waiting  price  offered  cheapest deal
+      Ivy      4           9     10       10             10
+      Bo       6          21     22        0              0
+    No majority was cheaper.
+    Bo's vote couldn't change the result.
+
+    --- Standings ---
+      round   1  in all
+      Ann    29      29
+      Ivy    10      10
+      Bo      0       0
+
+    The match is unfinished, so nobody wins.
+    """
+  expect_output("--match match.txt", file, input, output)
+}
+
+test "keep isn't short for Keeper, in reach or not" with scenarios {
+  file = "Keeper 3 39\nAnn 4 30\nBo 6 20 computer\n"
+  input = "keep 29 bo 10\nk 29 bo 10\nundo\nkeep\nno\nkeep 9 bo 21\nbo 21\nquit\n"
+  output = """
+    SHARING THE VANISHING WATERFALL
+
+    Type rules for the details, hint for help with the reasoning, or quit.
+
+    === Round 1 of 3 ===
+              votes  water
+      Keeper      3     39  ##~~~~~~~~~~~~~ <- now
+      Ann         4     30  ####..........
+      Bo          6     20  ######.......
+
+    It takes 7 of the 13 votes in reach to pass.
+    > Keeper, share out 39 measures, as in "bo 5". You keep the rest.
+    Type me for your own share, or more of a gardener's name.
+    > Keeper, share out 39 measures, as in "bo 5". You keep the rest.
+
+    Keeper proposes: Keeper 29, Ann 0, Bo 10.
+    > Ann, do you accept? Type yes or no.
+    Keeper's proposal is taken back.
+    > Keeper, share out 39 measures, as in "bo 5". You keep the rest.
+
+    Keeper proposes: Keeper 39, Ann 0, Bo 0.
+    > Ann, do you accept? Type yes or no.
+      For:     Keeper (3)
+      Against: Ann (4) and Bo (6)
+    Rejected, with 3 votes to 10. Keeper stays above, out of reach.
+    The water falls to Ann's ledge, and shrinks to 30 measures.
+
+              votes  water
+      Keeper      -      -  ## left above
+      Ann         4     30  ####~~~~~~~~~~ <- now
+      Bo          6     20  ######.......
+
+    It takes 6 of the 10 votes in reach to pass.
+    > Ann, share out 30 measures, as in "bo 5". You keep the rest.
+    Type me for your own share, or more of a gardener's name.
+    > Ann, share out 30 measures, as in "bo 5". You keep the rest.
+
+    Ann proposes: Ann 9, Bo 21.
+      For:     Ann (4) and Bo (6)
+      Against: nobody
+    Passed, by 10 votes to 0.
+
+    --- Standings ---
+      round    1  in all
+      Bo      21      21
+      Ann      9       9
+      Keeper   0       0
+    > Press Enter for the next round, or type quit.
+
+    --- Review of round 1 ---
+    Working backward, each proposer's best shares are:
+      If it reaches  water  Keeper  Ann  Bo
+      Bo                20       -    -  20
+      Ann               30       -    9  21
+      Keeper            39      29   10   0
+
+    Keeper needed 4 votes from below.
+           votes  by waiting  price  offered  cheapest deal
+      Ann      4           9     10        0             10
+      Bo       6          21     22        0              0
+    At these prices, the cheapest majority was with Ann.
+    It costs 10, and leaves Keeper 29.
+    Ann was right to refuse 0, since waiting was worth 9.
+
+    Ann needed 2 votes from below.
+          votes  by waiting  price  offered  cheapest deal
+      Bo      6          20     21       21             21
+    No majority was cheaper.
+
+    --- Standings ---
+      round    1  in all
+      Bo      21      21
+      Ann      9       9
+      Keeper   0       0
+
+    The match is unfinished, so nobody wins.
+    """
+  expect_output("--match match.txt", file, input, output)
+}
+
+test "gardeners may be named I and Keep" with scenarios {
+  file = "Ann 3 50\nI 2 40\nKeep 2 30 computer\nIvy 2 20 computer\n"
+  input = "i 5 keep 6\nyes\nquit\n"
+  output = """
+    SHARING THE VANISHING WATERFALL
+
+    Type rules for the details, hint for help with the reasoning, or quit.
+
+    === Round 1 of 4 ===
+            votes  water
+      Ann       3     50  ##~~~~~~~~~~~~~~~~~ <- now
+      I         2     40  ####..............
+      Keep      2     30  ######..........
+      Ivy       2     20  ########.......
+
+    It takes 5 of the 9 votes in reach to pass.
+    > Ann, share out 50 measures, as in "ivy 5". You keep the rest.
+
+    Ann proposes: Ann 39, I 5, Keep 6, Ivy 0.
+    > I, do you accept? Type yes or no.
+      For:     Ann (3) and I (2)
+      Against: Keep (2) and Ivy (2)
+    Passed, by 5 votes to 4.
+
+    --- Standings ---
+      round   1  in all
+      Ann    39      39
+      Keep    6       6
+      I       5       5
+      Ivy     0       0
+    > Press Enter for the next round, or type quit.
+
+    --- Review of round 1 ---
+    Working backward, each proposer's best shares are:
+      If it reaches  water  Ann   I  Keep  Ivy
+      Ivy               20    -   -     -   20
+      Keep              30    -   -     9   21
+      I                 40    -  30    10    0
+      Ann               50   49   0     0    1
+
+    Ann needed 2 votes from below.
+            votes  by waiting  price  offered  cheapest deal
+      I         2          30     31        5              0
+      Keep      2          10     11        6              0
+      Ivy       2           0      1        0              1
+    6 was too little for Keep, at a price of 11.
+    Ivy could have been won over for 1, but got no offer.
+    At these prices, the cheapest majority was with Ivy.
+    It costs 1, and leaves Ann 49.
+    It was a mistake for I to accept 5, since waiting was worth 30.
+
+    --- Standings ---
+      round   1  in all
+      Ann    39      39
+      Keep    6       6
+      I       5       5
+      Ivy     0       0
+
+    The match is unfinished, so nobody wins.
+    """
+  expect_output("--match match.txt", file, input, output)
+}
+
+test "i is refused in the same words where it starts two names" with scenarios {
+  file = "Ann 3 39\nIan 4 30 computer\nIvy 6 20 computer\n"
+  input = "i 10\nia 10\nundo\n\ncliff\nhint\nundo\nmaybe\nno\nquit\n"
+  output = """
+    SHARING THE VANISHING WATERFALL
+
+    Type rules for the details, hint for help with the reasoning, or quit.
+
+    === Round 1 of 3 ===
+           votes  water
+      Ann      3     39  ##~~~~~~~~~~~~~ <- now
+      Ian      4     30  ####..........
+      Ivy      6     20  ######.......
+
+    It takes 7 of the 13 votes in reach to pass.
+    > Ann, share out 39 measures, as in "ivy 5". You keep the rest.
+    Type me for your own share, or more of a gardener's name.
+    > Ann, share out 39 measures, as in "ivy 5". You keep the rest.
+
+    Ann proposes: Ann 29, Ian 10, Ivy 0.
+      For:     Ann (3) and Ian (4)
+      Against: Ivy (6)
+    Passed, by 7 votes to 6.
+
+    --- Standings ---
+      round   1  in all
+      Ann    29      29
+      Ian    10      10
+      Ivy     0       0
+    > Press Enter for the next round, or type quit.
+    Today's water has been shared.
+    > Press Enter for the next round, or type quit.
+
+    === Round 2 of 3 ===
+           votes  water
+      Ian      3     39  ##~~~~~~~~~~~~~ <- now
+      Ivy      4     30  ####..........
+      Ann      6     20  ######.......
+
+    It takes 7 of the 13 votes in reach to pass.
+    Ian proposes: Ian 29, Ivy 10, Ann 0.
+    > Ann, do you accept? Type yes or no.
+           votes  water
+      Ian      3     39  ##~~~~~~~~~~~~~ <- now
+      Ivy      4     30  ####..........
+      Ann      6     20  ######.......
+
+    It takes 7 of the 13 votes in reach to pass.
+    Ian proposes: Ian 29, Ivy 10, Ann 0.
+    > Ann, do you accept? Type yes or no.
+    Working backward, each proposer's best shares are:
+      If it reaches  water  Ian  Ivy  Ann
+      Ann               20    -    -   20
+    Carry on from there, or type hint for the next step.
+    > Ann, do you accept? Type yes or no.
+    There's nothing to take back.
+    > Ann, do you accept? Type yes or no.
+    That isn't a vote. If you're stuck, type rules.
+    > Ann, do you accept? Type yes or no.
+      For:     Ian (3) and Ivy (4)
+      Against: Ann (6)
+    Passed, by 7 votes to 6.
+
+    --- Standings ---
+      round   1   2  in all
+      Ian    10  29      39
+      Ann    29   0      29
+      Ivy     0  10      10
+    > Press Enter for the next round, or type quit.
+
+    --- Review of round 1 ---
+    Working backward, each proposer's best shares are:
+      If it reaches  water  Ann  Ian  Ivy
+      Ivy               20    -    -   20
+      Ian               30    -    9   21
+      Ann               39   29   10    0
+
+    Ann needed 4 votes from below.
+           votes  by waiting  price  offered  cheapest deal
+      Ian      4           9     10       10             10
+      Ivy      6          21     22        0              0
+    No majority was cheaper.
+
+    --- Review of round 2 ---
+    Working backward, each proposer's best shares are:
+      If it reaches  water  Ian  Ivy  Ann
+      Ann               20    -    -   20
+      Ivy               30    -    9   21
+      Ian               39   29   10    0
+
+    Ian needed 4 votes from below.
+           votes  by waiting  price  offered  cheapest deal
+      Ivy      4           9     10       10             10
+      Ann      6          21     22        0              0
+    No majority was cheaper.
+    Ann's vote couldn't change the result.
+
+    --- Standings ---
+      round   1   2  in all
+      Ian    10  29      39
+      Ann    29   0      29
+      Ivy     0  10      10
+
+    The match is unfinished, so nobody wins.
+    """
+  expect_output("--match match.txt", file, input, output)
+}
