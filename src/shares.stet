@@ -17,6 +17,11 @@ pub type Mistake =
 pub fn read_shares(line: Str, cliff: Cliff, known: [Gardener]) -> List<Measures> {
   claim if succeeds { cliff.is_divided_by(result) }
 
+  // Where shares are given by name, no water goes to another who isn't plainly named.
+  claim if succeeds and words_of(line).any(word => is_name(word)) {
+    pays_only_those_named(result, cliff, words_of(line))
+  }
+
   words = words_of(line)
   shares = if words == ["keep"] {
     named_shares([], cliff, known)
@@ -29,6 +34,18 @@ pub fn read_shares(line: Str, cliff: Cliff, known: [Gardener]) -> List<Measures>
   total = shares.sum(share => Int(share))
   if total != cliff.water() { fail Mistake.wrong_total(total) }
   shares
+}
+
+spec fn pays_only_those_named(shares: [Measures], cliff: Cliff, words: [Str]) -> Bool {
+  shares.size == cliff.ledges.size and every seat in 1..shares.size {
+    shares[seat] == 0 or any word in words { plainly_names(word, cliff.ledges[seat].gardener) }
+  }
+}
+
+// Says whether the word is their whole name, or a start of it that's no word for one's own share.
+spec fn plainly_names(word: Str, gardener: Gardener) -> Bool {
+  gardener.name() == word
+    or (gardener.name().starts_with(word) and word is not "me" | "you" | "i" | "keep")
 }
 
 const separators = ascii_set(" \t,=:")
@@ -56,7 +73,7 @@ fn listed_shares(words: [Str], cliff: Cliff) -> List<Measures> {
 }
 
 fn named_shares(words: [Str], cliff: Cliff, known: [Gardener]) -> List<Measures> {
-  claim if succeeds { result.size == cliff.ledges.size }
+  claim if succeeds { pays_only_those_named(result, cliff, words) }
 
   var shares: List<Measures> = List.filled(cliff.ledges.size, 0), named = List<Gardener>()
   for pair in words.chunks(2) {

@@ -103,3 +103,37 @@ test "a share of 100 is read where there's that much water, and is over the wate
   expect read(each("clover 100", "0 100 0")) fails Mistake.over_the_water
   expect read("clover 99") fails Mistake.wrong_total(99)
 }
+
+// Names that start alike, and with each word for one's own share.
+type Name = i | ian | ivy | k | kee | keep | keeper | keepsake | m | meg | young | ann
+type Falls = Int where 0 <= it <= 2
+
+test "what a proposer means to keep never goes to another, whatever the names" (
+  drawn: [Name; 4],
+  falls: Falls,
+) {
+  names = Set.of(drawn.map(name => name.name)).keys() + ["zed"]
+  water: List<Measures> = [50, 40, 30, 20, 10]
+  dawn = named_cliff(names.join(" ").upper_ascii(), List.filled(names.size, 1), water)
+  cliff = Cliff { ledges: copy dawn.ledges[min(falls, names.size - 2)..] }
+  for word in ["me", "you", "i", "keep"] {
+    for line in ["{word} 7 zed {cliff.water() - 7}", "zed={cliff.water() - 7},{word}7"] {
+      shares = read_shares(line, cliff, dawn.gardeners()) catch mistake {
+        expect word is "i" | "keep"
+        expect mistake.advice(cliff)
+          == if names.has(word) {
+            "{word.upper_ascii()} isn't in reach of this water."
+          } else if names.any(name => name.starts_with(word)) {
+            "Type me for your own share, or more of a gardener's name."
+          } else {
+            "I can't read that as shares. Give each name a number, or type rules."
+          }
+
+        continue
+      }
+
+      owner = if word is "me" | "you" { cliff.proposer().name() } else { word }
+      expect shares.find(7) == cliff.ledges.find_where(ledge => ledge.gardener.name() == owner)
+    }
+  }
+}
