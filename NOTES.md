@@ -41,7 +41,7 @@
 - The terminal's echo is left alone, so a typed `yes` or `no` stays on the screen. README.md warns of it.
 - Anyone may type `undo`, at any prompt in a round. It takes back the latest move on the water's ledge, says whose it was but not how they voted, and asks that person again. With no such move, it says "There's nothing to take back."
 - `hint`, `cliff`, `rules` and refused lines aren't moves, so `undo` passes over them, and hints carry on from where they were.
-- In shares, only the whole words `me` and `you` mean the proposer. A whole name means its owner, and any other start of a name has to fit just one gardener in the match, counting those left above.
+- In shares, only the whole words `me` and `you` mean the proposer. A whole name means its owner, and any other start of a name has to fit just one gardener in the match, counting those left above. `i` and `keep` never stand for a longer name. If one starts that way, and none is just that word, the game says "Type me for your own share, or more of a gardener's name." A name with nothing after it, even `i`, just isn't shares.
 - A gardener may be named after a command, such as Cliff or Undo. `cliff` by itself is the command, and `cliff 5` is a share.
 - Hints are shared: each shows one more step, whoever asks, and they start over each round.
 - Between rounds, as between days, only Enter, `next`, `rules` and `quit` do anything.

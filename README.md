@@ -55,8 +55,11 @@ with Dill on top and Ann at the bottom.
 - **Rounds.** There's one for each ledge, played like a day. Then everyone climbs one ledge, and the
   top gardener goes to the bottom. Votes and water stay with the ledges. Computers never guess.
 - **Bargaining.** Each person below the proposer is asked in turn, and the game shows no vote until
-  all are cast. Your terminal still shows what's typed, so look away if votes are to be secret. In
-  shares, `me` and `you` mean the proposer, and a start of a name has to fit just one gardener.
+  all are cast. Your terminal still shows what's typed, so look away if votes are to be secret.
+- **Names in shares.** `me` and `you` mean the proposer, and any other word is read as a name, even
+  `my` if Myra plays. A whole name means its owner, and a start of a name has to fit just one
+  gardener, in reach or not. But `i` and `keep` never stand for a longer name: with Ivy in the
+  match, `I 29` is refused, so type `me 29` or `iv 29`. `keep` by itself is always the command.
 - **Slips.** `undo` takes back the last proposal or vote that a person typed, and asks them again.
   Type it again for the move before that. Once the votes on a proposal have been shown, it and its
   votes stand, so the last vote is always final. A computer's proposal is never taken back, and a
@@ -73,7 +76,10 @@ Three things are only tested throughout: that the game doesn't crash or hang, th
 finished day or round until the end, and that the screens show the right names and figures.
 
 - **Shares.** Every proposal that's voted on has a whole, nonnegative share for each gardener in
-  reach and nobody else, and they add up to exactly the water remaining.
+  reach and nobody else, and they add up to exactly the water remaining. In shares by name, nobody
+  but the proposer gets water unless the line has their whole name, or a start of it other than
+  `me`, `you`, `i` and `keep`. Splitting the line into words, and who gets which number, are only
+  tested.
 - **Votes.** Just the gardeners in reach vote, and a proposal passes just when more than half of
   their votes are for it. On another's proposal, a computer gardener accepts more than it expects
   from waiting, and refuses anything else.

@@ -6,6 +6,7 @@ pub type Mistake =
   | not_whole
   | over_the_water
   | ambiguous_name
+  | self_or_name
   | out_of_reach(Gardener)
   | named_twice(Gardener)
   | wrong_count
@@ -94,11 +95,13 @@ fn named_shares(words: [Str], cliff: Cliff, known: [Gardener]) -> List<Measures>
   shares
 }
 
-// A whole name means its owner, even if another starts with it.
+// A whole name means its owner, even if another starts with it. `i` and `keep` are short for no
+// name, since the proposer may have meant their own share.
 fn gardener_named(word: Str, known: [Gardener]) -> Gardener {
   if known.first_where(gardener => gardener.name() == word) is some(owner) { return owner }
   match known.filter(gardener => gardener.name().starts_with(word)) {
     [] => fail Mistake.not_shares
+    _ if word is "i" | "keep" => fail Mistake.self_or_name
     [only] => only
     else => fail Mistake.ambiguous_name
   }
@@ -120,6 +123,7 @@ pub fn Mistake.advice(self, cliff: Cliff) -> Text {
     :not_whole => "Shares are whole measures, such as 0, 1 or 12."
     :over_the_water => "There are only {cliff.water()} measures to share."
     :ambiguous_name => "More than one name starts that way."
+    :self_or_name => "Type me for your own share, or more of a gardener's name."
     :out_of_reach(gardener) => "{gardener.title()} isn't in reach of this water."
     :named_twice(gardener) => "That gives two shares to one gardener: {gardener.title()}."
     :wrong_count =>

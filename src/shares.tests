@@ -96,6 +96,15 @@ test "in a match, any other start of a name has to fit just one gardener, in rea
   expect read_in_match(each("y 40", "yo 40", "fern 1", "almas 1")) fails Mistake.not_shares
 }
 
+test "only i and keep themselves are refused as starts of names, and only in shares" {
+  cliff = named_cliff("Ann Ivy Keeper", [1, 1, 1], [30, 20, 10])
+  line = each("iv 1 k 2", "ivy 1 ke 2", "iv1 kee2", "iv 1 keepe 2", "ivy 1 keeper 2")
+  expect read_shares(line, cliff, cliff.gardeners()) == [27, 1, 2]
+  expect read_shares("keep", cliff, cliff.gardeners()) == [30, 0, 0]
+  expect read_shares("i", cliff, cliff.gardeners()) fails Mistake.not_shares
+  expect read_shares("i keep 29", cliff, cliff.gardeners()) fails Mistake.self_or_name
+}
+
 test "a share of 100 is read where there's that much water, and is over the water elsewhere" {
   cliff = cliff_of([1, 1, 1], [100, 94, 1], seat: 0)
   expect read_shares(each("clover 100", "0 0 100"), cliff, week_gardeners) == [0, 0, 100]
