@@ -16,6 +16,7 @@
 10. In a match a computer never guesses. It prices people as it prices other computers, and proposes its best shares on every ledge.
 11. Once a move is taken back, the match goes on just as if it had never been typed. Only a person's own proposal or vote is ever taken back, and never once the votes on that proposal have been shown.
 12. A match ends early only on `quit` or the end of the input.
+13. Once a day or a round is finished, nothing that's typed loses it or changes it.
 
 ## Other rules
 - Between equally cheap majorities, a computer picks the one with the nearest gardener that the other lacks. The review holds a proposal against whichever of them has the most water in common with it, so a person is never faulted for picking one over another.

@@ -72,8 +72,9 @@ with Dill on top and Ann at the bottom.
 These hold on every cliff that the game allows, and for every way to play. What's said of a day
 holds for a round of a match too, apart from the day's best and dealing.
 
-Three things are only tested throughout: that the game doesn't crash or hang, that it keeps every
-finished day or round until the end, and that the screens show the right names and figures.
+Three things are only tested throughout: that the game doesn't crash or hang, that the screens show
+the right names and figures, and the loop in src/main.stet, which passes each line to the game until
+the game or the input ends.
 
 - **Shares.** Every proposal that's voted on has a whole, nonnegative share for each gardener in
   reach and nobody else, and they add up to exactly the water remaining. In shares by name, nobody
@@ -119,7 +120,12 @@ finished day or round until the end, and that the screens show the right names a
   and an unfinished match has none. If all play as computers would, each total is the top ledge's
   water. The order of the standings is only tested.
 - **Leaving a match.** `quit` ends a match at any prompt, and no other line ends one before its last
-  round is finished. That the program asks for lines until then, or until the input ends, is only
+  round is finished.
+- **Finished days and rounds.** Each is recorded once, by the line that finishes it: a round whole,
+  and a day with what you won and its best. No later line loses, alters or reorders them, in a week
+  or a match, whether it's accepted or refused. So `stet prove` fails for a command that would.
+  Tests also try every command, every key and drawn lines at each prompt, and compare the summary
+  or the reviews and standings before and after. That a day's hints are counted right is only
   tested.
 - **Dealing.** On a dealt cliff nobody has half of the votes, the last ledge gets 8 to 20 measures,
   and each drop evaporates 7 to 14. If you start below the top, waiting is worth at least 6 measures

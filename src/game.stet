@@ -17,6 +17,13 @@ pub type Game {
   has_quit: Bool = false,
 }
   claim @series.is_at(@day)
+  // A day or a round is recorded once, as it ends, and nothing loses or alters it afterwards.
+  claim every pub method {
+    @series.keeps_days_of(
+      old @series,
+      if @day.is_over() and not (old @day).is_over() { 1 } else { 0 },
+    )
+  }
 
 // A line that the game can't use.
 pub data Refusal { advice: Text }

@@ -613,3 +613,30 @@ test "at every prompt of a match, quit leaves it and no other word or key does" 
 }
 
 test "no line but quit leaves a match" (line: Text) { check_only_quit_leaves(line) }
+
+// Leaving shows the same after the line as before it, unless the line finishes one more day.
+fn check_finished_days_stay(games: [Game], line: Str) {
+  for before in games {
+    var game = copy before
+    _ = game.hear(line) catch _ { [] }
+    if before.day.is_over() or not game.day.is_over() {
+      expect game.farewell() == before.farewell()
+    } else if (before.series, game.series) is (:rounds(was), :rounds(contest)) {
+      expect contest.rounds == was.rounds + [game.day]
+    } else {
+      harvests = game.week().harvests
+      expect harvests[..harvests.size - 1] == before.week().harvests
+    }
+  }
+}
+
+test "at every prompt of a week or a match, no word or key loses or alters what's finished" {
+  games = at_every_prompt(each(Game(7, :monday), four_friends()))
+  for line in stray_lines() { check_finished_days_stay(games, line) }
+}
+
+test "no line loses or alters a finished day or round" (seed: Int, line: Text) {
+  for game in [Game(seed, :friday), four_friends()] {
+    check_finished_days_stay(at_every_prompt(game), line)
+  }
+}

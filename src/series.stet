@@ -14,13 +14,35 @@ pub data Week { seed: Int, weekday: Weekday, harvests: List<Harvest> = [] }
 
 fn Week.tomorrow(self) -> Weekday? { Weekday.all.get(Int(@weekday) + 1) }
 
-// Says whether a match has just recorded this day, or else is waiting for it as its next round.
+// Says whether this day was the last to be recorded, if it's over. If it isn't, a match has to be
+// waiting for it as its next round.
 pub spec fn Series.is_at(self, day: Day) -> Bool {
-  :rounds(contest) = self else return true
-  if day.is_over() {
-    contest.rounds.size > 0 and contest.rounds[contest.rounds.size - 1] == day
-  } else {
-    is_round(day, contest.cliff, contest.rounds.size)
+  match self {
+    :week(week) => not day.is_over()
+      or (week.harvests.last() is some(harvest)
+        and harvest.weekday == week.weekday
+        and harvest.won == day.winnings(:you)
+        and harvest.par == day.par())
+    :rounds(contest) => if day.is_over() {
+      contest.rounds.size > 0 and contest.rounds[contest.rounds.size - 1] == day
+    } else {
+      is_round(day, contest.cliff, contest.rounds.size)
+    }
+  }
+}
+
+// Says whether this is the same week or match as `before`, with every day that was finished then
+// still as it was, and `added` more after them.
+pub spec fn Series.keeps_days_of(self, before: Series, added: Size) -> Bool {
+  match before {
+    :week(was) => self is :week(week)
+      and week.seed == was.seed
+      and week.harvests.size == was.harvests.size + added
+      and week.harvests[..was.harvests.size] == was.harvests
+    :rounds(was) => self is :rounds(contest)
+      and contest.cliff == was.cliff
+      and contest.rounds.size == was.rounds.size + added
+      and contest.rounds[..was.rounds.size] == was.rounds
   }
 }
 
