@@ -1,7 +1,7 @@
 # Notes
 
 ## Open questions about the spec
-- **Should `undo` reach back past a rejection?** It was asked to take back any move of the round. But a rejection shows everyone's vote, so whoever was asked again would vote knowing the others', against rule 9. That goes for a lone person too, who has seen the computers' votes. So rule 9 is kept, and `undo` stops at the last fall. The price is that a slip in the last vote on a proposal always stands. Reaching further means relaxing rule 9.
+None.
 
 ## Rules that must always hold
 1. Shares are whole measures, none is negative, and they add up to exactly the water remaining.
@@ -12,9 +12,9 @@
 6. The review is honest: the deal that it calls cheapest would have passed, and none that passes is cheaper, if everyone holds out for their price. It names everyone who would have accepted less than they were offered, except the people in a match, since nobody knows what they would have taken.
 7. A line that the game can't use changes nothing. In a match, the same person is asked again, and earlier votes stand.
 8. In a finished match everyone has stood on every ledge exactly once, and each total is just what that gardener won. If all play as computers would, all tie with the top ledge's water.
-9. Each person in reach casts their own vote, once for each proposal by another, and nobody else votes for them. No vote is shown until all are cast.
+9. Each person in reach casts their own vote, once for each proposal by another, and nobody else votes for them. The game can't tell who's typing, so an answer counts as that of the person who was asked. No vote is shown until all are cast.
 10. In a match a computer never guesses. It prices people as it prices other computers, and proposes its best shares on every ledge.
-11. Once a move is taken back, the match goes on just as if it had never been typed. Only a person's own proposal or vote is ever taken back, and never once the votes on that proposal have been shown.
+11. Once a move is taken back, the match goes on just as if it had never been typed. Only a person's own proposal or vote is ever taken back. A move stands once its votes have been shown, so `undo` never reaches back past a rejection.
 12. A match ends early only on `quit` or the end of the input.
 13. Once a day or a round is finished, nothing that's typed loses it or changes it.
 

@@ -63,7 +63,11 @@ with Dill on top and Ann at the bottom.
 - **Slips.** `undo` takes back the last proposal or vote that a person typed, and asks them again.
   Type it again for the move before that. Once the votes on a proposal have been shown, it and its
   votes stand, so the last vote is always final. A computer's proposal is never taken back, and a
-  week has no `undo`.
+  week has no `undo`. A person who plays against computers alone never has a move to take back,
+  since each is counted at once.
+- **Trust.** The game can't tell who's typing. While the others look away, a later voter can `undo`
+  an earlier person's vote and answer in their place. The screen shows whose move was taken back,
+  as in "Bo's vote is taken back."
 - **The end.** Standings follow each round, and the reviews wait until the match ends. The highest
   total wins. To leave early, type `quit` in full or end the input. The finished rounds are then
   reviewed, and nobody wins. Ctrl-C loses the reviews, and nothing is saved.
@@ -90,7 +94,7 @@ the game or the input ends.
   water, and a line that the game refuses changes nothing. Trimming your line, ignoring its
   capitals, and which lines are read as which shares are only tested.
 - **Several people.** The one who's asked is the highest person below the proposer who has yet to
-  vote. Their answer is their own vote and nobody else's, and earlier votes stand. A proposal is
+  vote. The answer counts as their vote and nobody else's, and earlier votes stand. A proposal is
   decided only once each of them has voted, and until then a vote gets no reply. That `cliff`,
   `hint` and `undo` give no vote away is only tested.
 - **Undo.** In a round of a match, while a proposal still waits for someone's vote, `undo` puts the

@@ -549,6 +549,22 @@ test "undo never reaches into a finished round" {
   expect game.hear("undo") fails Refusal { advice: "There's nothing to take back." }
 }
 
+test "a later voter can answer again for an earlier one, and the screen says whose vote it was" {
+  var game = Game.match_on(named_cliff("Ann Bo Cy", [1, 1, 1], [40, 30, 20]))
+  for line in ["keep", "no"] { _ = game.hear(line) }
+  expect game.hear("undo") == ["Bo's vote is taken back."]
+  _ = game.hear("yes")
+  expect game.hear("no")[..3]
+    == ["  For:     Ann (1) and Bo (1)", "  Against: Cy (1)", "Passed, by 2 votes to 1."]
+}
+
+test "a person who plays against computers alone never has a move to take back" (sketch: Sketch) {
+  cliff = sketch.match_cliff([true, false, false, false, false, false])
+  if not cliff.needs_a_person() { return }
+  var games = at_every_prompt(Game.match_on(cliff))
+  for edit game in games { expect game.hear("undo") fails Refusal { .. } }
+}
+
 test "only a match's rules list undo" {
   var friends = four_friends(), week = Game(7, :monday)
   expect friends.hear("rules").any(line => line.starts_with("  undo "))
