@@ -83,8 +83,8 @@ the game or the input ends.
 - **Shares.** Every proposal that's voted on has a whole, nonnegative share for each gardener in
   reach and nobody else, and they add up to exactly the water remaining. In shares by name, nobody
   but the proposer gets water unless the line has their whole name, or a start of it other than
-  `me`, `you`, `i` and `keep`. Splitting the line into words, and who gets which number, are only
-  tested.
+  `me`, `you`, `i` and `keep`. Splitting the line into words, who gets which number, and putting
+  those shares to the vote are only tested.
 - **Votes.** Just the gardeners in reach vote, and a proposal passes just when more than half of
   their votes are for it. On another's proposal, a computer gardener accepts more than it expects
   from waiting, and refuses anything else.
