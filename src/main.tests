@@ -59,9 +59,11 @@ test "a match that can't start says why on standard error alone" with scenarios 
     write_file("match.txt", "Ann 3 39\nDill 4 30 computer\nBo 6 20\n")
     write_file("bad.txt", "Ann 3 39\n\nDill 4 34 computer\nann 6 20\n")
     write_file("alone.txt", "Ann 3 39\n")
+    write_file("computers.txt", "Dill 3 39 computer\nFern 4 30 computer\n")
     (arguments, why) = each(
       ("--match bad.txt", "waterfall: line 3: each ledge has at least 6 less water"),
       ("--match alone.txt", "waterfall: a match has at least 2 ledges"),
+      ("--match computers.txt", "waterfall: a match has at least one person"),
       ("--match missing.txt", "no such file"),
       ("--match match.txt --day monday", "--match can't be used with --seed or --day"),
       ("--seed 7 --match match.txt", "--match can't be used with --seed or --day"),

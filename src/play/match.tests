@@ -25,3 +25,11 @@ test "a computer can win a match" with scenarios {
     transcript: "match/computer_wins.txt",
   )
 }
+
+test "a share may be 100, and the rules can be read between rounds" with scenarios {
+  expect_match(
+    file: "Ann 1 100\nBo 2 94\n",
+    input: "bo 101\nbo 100\nyes\n?\nnext\nann 94\nno\n",
+    transcript: "match/rules.txt",
+  )
+}
