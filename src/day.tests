@@ -1,5 +1,5 @@
 import ./cliff { Votes }
-import ./helpers { Sketch, cliff_of, named_cliff }
+import ./helpers { Sketch, cliff_of, divisions, named_cliff }
 
 fn day_on(cliff: Cliff) -> Day { Day(cliff, reasoning.best_shares(cliff)) }
 
@@ -81,17 +81,6 @@ test "a person who picks another majority that's as cheap pays another gardener"
   day.vote(false)
   day.propose([39, 0, 0, 1])
   expect day.is_over() and day.winnings(:you) == 39
-}
-
-// Returns every way to divide the water among this many gardeners.
-fn divisions(water: Measures, count: Int) -> List<List<Measures>> {
-  if count == 1 { return [[water]] }
-  var all = List<List<Measures>>()
-  for first in 0..=water {
-    for rest in divisions(water - first, count - 1) { all.push([Measures(first)] + rest) }
-  }
-
-  all
 }
 
 // Tries every move that the person has, to the end of the day.

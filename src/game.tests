@@ -12,6 +12,11 @@ fn Game.week(self) -> Week {
   week
 }
 
+// Returns what a player sees after the line, whether the game takes it or refuses it.
+fn reply_to(edit game: Game, line: [u8]) -> List<Text> {
+  game.hear(line) catch refusal { [refusal.advice] }
+}
+
 // With seed 7, Monday has you, Dill and Elder, and Tuesday has Clover, you and Dill.
 
 test "the person is told what became of their proposal" {
@@ -244,7 +249,7 @@ test "whatever is typed, the replies are whole lines that fit a terminal" (
       :noise(bytes) => bytes
     }
 
-    shown += game.hear(typed) catch refusal { [refusal.advice] }
+    shown += reply_to(edit game, typed)
   }
 
   for line in shown + game.farewell() { expect line.size < 80 and not line.has('\n') }
@@ -413,8 +418,7 @@ fn check_match(cliff: Cliff, moves: [Move]) {
       // A round only has so many, or going round `moves` might never end it.
       for _ in 0..min(move.undos, undos_left) {
         undos_left -= 1
-        said = game.hear("undo") catch refusal { [refusal.advice] }
-        expect said == [referee.undo()]
+        expect reply_to(edit game, "undo") == [referee.undo()]
       }
 
       // This is what leaving would show.
@@ -492,8 +496,8 @@ test "nothing that can be typed tells one earlier vote from the other" {
   line = each("cliff", "hint", "rules", "undo", "maybe", "quit", "yes", "no")
   seen = ["yes", "no"].map(vote => {
     var game = Game.match_on(named_cliff("Dill* Ann Bo Cy", [1, 2, 2, 2], [40, 30, 20, 10]))
-    var lines = game.hear(vote) catch refusal { [refusal.advice] }
-    lines += game.hear(line) catch refusal { [refusal.advice] }
+    var lines = reply_to(edit game, vote)
+    lines += reply_to(edit game, line)
     lines + [game.prompt()] + game.farewell()
   })
 
@@ -516,9 +520,7 @@ fn four_friends() -> Game {
 
 test "undo says whose move it takes back, and asks them again" {
   var game = four_friends()
-  for line in ["bo 1", "no", "maybe", "cliff", "rules"] {
-    _ = game.hear(line) catch _ { [] }
-  }
+  for line in ["bo 1", "no", "maybe", "cliff", "rules"] { _ = reply_to(edit game, line) }
 
   expect game.hear(each("undo", " UNDO ", "Undo")) == ["Bo's vote is taken back."]
   expect game.prompt() == "> Bo, do you accept? Type yes or no."
@@ -618,7 +620,7 @@ fn stray_lines() -> List<Text> {
 fn check_only_quit_leaves(line: Str) {
   for before in at_every_prompt(four_friends()) {
     var game = copy before
-    _ = game.hear(line) catch _ { [] }
+    _ = reply_to(edit game, line)
     is_left = game.is_over() and game.farewell().has("The match is unfinished, so nobody wins.")
     expect is_left == (line.trim().lower_ascii() == "quit")
   }
@@ -634,7 +636,7 @@ test "no line but quit leaves a match" (line: Text) { check_only_quit_leaves(lin
 fn check_finished_days_stay(games: [Game], line: Str) {
   for before in games {
     var game = copy before
-    _ = game.hear(line) catch _ { [] }
+    _ = reply_to(edit game, line)
     if before.day.is_over() or not game.day.is_over() {
       expect game.farewell() == before.farewell()
     } else if (before.series, game.series) is (:rounds(was), :rounds(contest)) {

@@ -75,6 +75,17 @@ pub fn shares_from(gifts: [Measures; max_gardeners], cliff: Cliff) -> List<Measu
   shares
 }
 
+// Returns every way to divide the water among this many gardeners.
+pub fn divisions(water: Measures, count: Int) -> List<List<Measures>> {
+  if count == 1 { return [[water]] }
+  var all = List<List<Measures>>()
+  for first in 0..=water {
+    for rest in divisions(water - first, count - 1) { all.push([Measures(first)] + rest) }
+  }
+
+  all
+}
+
 // Drops blank lines and the spaces that line up columns, for tests that are about the figures.
 pub fn squeezed(lines: [Text]) -> List<Text> {
   lines.filter(line => not line.is_blank()).map(line => line.words().list().join(" "))

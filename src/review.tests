@@ -1,5 +1,5 @@
 import ./cliff { Ledge, Votes }
-import ./helpers { Sketch, cliff_of, named_cliff, shares_from, squeezed }
+import ./helpers { Sketch, cliff_of, divisions, named_cliff, shares_from, squeezed }
 import ./plain { Ballot }
 
 // You need 7 more votes. Briar expects 24, Clover 11 and Dill nothing.
@@ -74,13 +74,7 @@ test "a deal that passed only by the person's mistake isn't called the cheapest"
 
 test "of every division, just the best that pass draw no complaint" {
   cliff = cliff_of([each(1..=3), each(1..=3), each(1..=3)], [16, 9, 3], seat: 0)
-  var turns = List<Turn>()
-  for kept in 0..=16 {
-    for second in 0..=16 - kept {
-      turns.push(Turn(cliff, [kept, second, 16 - kept - second], [:you]))
-    }
-  }
-
+  turns = divisions(16, 3).map(shares => Turn(cliff, shares, [:you]))
   most = turns.filter(turn => turn.is_passed()).map(turn => turn.shares[0]).max()
   for turn in turns {
     is_best = turn.is_passed() and turn.shares[0] == most
@@ -230,12 +224,8 @@ test "a review's figures agree with the plain rules, wherever the person stands"
 
 test "every division of a small waterfall is reviewed as the plain rules say" {
   cliff = cliff_of([each(1..=3), each(1..=3), each(1..=3)], [16, 9, 3], seat: each(0..3))
-  for kept in 0..=16 {
-    for second in 0..=16 - kept {
-      for you_accept in [true, false] {
-        check_review(cliff, [kept, second, 16 - kept - second], your_vote(you_accept))
-      }
-    }
+  for shares in divisions(16, 3) {
+    for you_accept in [true, false] { check_review(cliff, shares, your_vote(you_accept)) }
   }
 }
 

@@ -1,5 +1,5 @@
 import ./cliff { week_gardeners }
-import ./helpers { Sketch, cliff_of, named_cliff }
+import ./helpers { Sketch, cliff_of, named_cliff, shares_from }
 
 // Aster was left above. In reach are you, Clover and Dill, with 30 measures.
 fn read(line: Str) -> List<Measures> {
@@ -56,12 +56,10 @@ test "each mistake is explained with the figures of the ledge that the water is 
 
 test "any division can be typed, with names or without" (sketch: Sketch, gifts: [Measures; 6]) {
   cliff = sketch.cliff(seat: 0)
-  var shares: List<Measures> = [cliff.water()], named = "keep"
+  shares = shares_from(gifts, cliff)
+  var named = "keep"
   for seat in 1..cliff.ledges.size {
-    gift = gifts[seat] % (shares[0] + 1)
-    shares[0] -= gift
-    shares.push(gift)
-    named = "{cliff.ledges[seat].gardener.name()} {gift} {named.trim_suffix("keep")}"
+    named = "{cliff.ledges[seat].gardener.name()} {shares[seat]} {named.trim_suffix("keep")}"
   }
 
   expect read_shares(named, cliff, week_gardeners) == shares

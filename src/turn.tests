@@ -1,4 +1,4 @@
-import ./helpers { Sketch, cliff_of, named_cliff }
+import ./helpers { Sketch, cliff_of, divisions, named_cliff }
 
 test "votes are weighed, and not counted by heads" {
   turn = Turn(cliff_of([5, 1, 1, 1], [40, 30, 20, 10]), [40, 0, 0, 0], [])
@@ -37,14 +37,8 @@ test "the best shares pass" (sketch: Sketch) {
 
 test "no division of a small waterfall passes and keeps more than the best shares" {
   cliff = cliff_of([each(1..=4), each(1..=4), each(1..=4)], [16, 9, 3])
-  var most = 0
-  for kept in 0..=16 {
-    for second in 0..=16 - kept {
-      if Turn(cliff, [kept, second, 16 - kept - second], []).is_passed() { most = kept }
-    }
-  }
-
-  expect reasoning.best_shares(cliff)[0] == most
+  passing = divisions(16, 3).filter(shares => Turn(cliff, shares, []).is_passed())
+  expect reasoning.best_shares(cliff)[0] == passing.map(shares => shares[0]).max()
 }
 
 test "each person has a vote of their own, and a computer's can't be cast for it" {
