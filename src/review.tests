@@ -4,7 +4,7 @@ import ./plain { Ballot }
 
 // You need 7 more votes. Briar expects 24, Clover 11 and Dill nothing.
 fn proposed(shares: [Measures]) -> List<Text> {
-  review(Turn(cliff_of([2, 4, 4, 6], [46, 35, 22, 11], seat: 0), shares, [:you]))
+  review(Turn(cliff_of([2, 4, 4, 6], [46, 35, 22, 11], seat: 0), shares, []))
 }
 
 test "it names who was overpaid, who wasn't needed and who was overlooked" {
@@ -33,11 +33,11 @@ test "the cheapest deal draws no complaint" {
 test "either of two equally cheap majorities is the cheapest" {
   tied = cliff_of([6, 4, 1, 1], [40, 30, 20, 10], seat: 0)
   shares: List<Measures> = each([39, 0, 1, 0], [39, 0, 0, 1])
-  expect review(Turn(tied, shares, [:you])).last() == "No majority was cheaper."
+  expect review(Turn(tied, shares, [])).last() == "No majority was cheaper."
 }
 
 test "a proposer with a majority of their own needs nobody" {
-  lines = review(Turn(cliff_of([3, 2], [24, 12], seat: 0), [11, 13], [:you]))
+  lines = review(Turn(cliff_of([3, 2], [24, 12], seat: 0), [11, 13], []))
   expect lines[0] == "You needed no votes from below."
   expect lines[3..]
     == ["Paying Briar 13 was no part of the cheapest deal.", "You could have kept all 24."]
@@ -74,12 +74,12 @@ test "a deal that passed only by the person's mistake isn't called the cheapest"
 
 test "of every division, just the best that pass draw no complaint" {
   cliff = cliff_of([each(1..=3), each(1..=3), each(1..=3)], [16, 9, 3], seat: 0)
-  turns = divisions(16, 3).map(shares => Turn(cliff, shares, [:you]))
+  turns = divisions(16, 3).map(shares => Turn(cliff, shares, []))
   most = turns.filter(turn => turn.is_passed()).map(turn => turn.shares[0]).max()
   for turn in turns {
     is_best = turn.is_passed() and turn.shares[0] == most
     expect review(turn).has("No majority was cheaper.") == is_best
-    advised = Turn(cliff, cheapest_deal(turn), [:you])
+    advised = Turn(cliff, cheapest_deal(turn), [])
     expect advised.is_passed() and advised.shares[0] == most
   }
 }
@@ -235,7 +235,7 @@ test "on a tall cliff, each gardener's offer is held against its own price" {
     for gift in 0..=60 {
       var shares: List<Measures> = [60 - gift, 0, 0, 0, 0, 0]
       shares[seat] = gift
-      check_review(cliff, shares, [:you])
+      check_review(cliff, shares, [])
     }
   }
 }
@@ -251,9 +251,9 @@ test "whoever picks a cheapest majority isn't told to pick another, whatever the
         var shares = copy deal
         shares[seat] = gift
         shares[0] += deal[seat] - gift
-        lines = review(Turn(cliff, shares, [:you]))
+        lines = review(Turn(cliff, shares, []))
         expect not lines.any(line => line.contains("no part of") or line.contains("got no offer"))
-        check_review(cliff, shares, [:you])
+        check_review(cliff, shares, [])
       }
     }
   }

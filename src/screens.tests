@@ -26,7 +26,7 @@ test "the forecast starts at the last ledge, and stops where it's told to" {
 }
 
 test "a rejection says where the water goes" {
-  turn = Turn(cliff_of([3, 2, 4], [38, 27, 15], seat: 0), [38, 0, 0], [:you])
+  turn = Turn(cliff_of([3, 2, 4], [38, 27, 15], seat: 0), [38, 0, 0], [])
   expect majority(turn.cliff) == "It takes 5 of the 9 votes in reach to pass."
   expect proposal(turn.cliff, turn.shares) == "You propose: you 38, Briar 0, Clover 0."
   expect outcome(turn) == [
@@ -45,7 +45,7 @@ test "a proposal can pass with nobody against it" {
 }
 
 test "the last ledge needs no vote" {
-  turn = Turn(cliff_of([2], [9]), [9], [:you])
+  turn = Turn(cliff_of([2], [9]), [9], [])
   expect proposal(turn.cliff, turn.shares) == "Aster takes all that's left."
   expect outcome(turn).is_empty()
 }

@@ -13,8 +13,8 @@ test "a tie is a rejection" {
 
 test "a computer accepts one measure more than it expects, and nothing lower" {
   cliff = cliff_of([2, 2], [24, 12])
-  expect Turn(cliff, [13, 11], [:you]).ayes == [true, false]
-  expect Turn(cliff, [12, 12], [:you]).ayes == [true, false]
+  expect Turn(cliff, [13, 11], []).ayes == [true, false]
+  expect Turn(cliff, [12, 12], []).ayes == [true, false]
   expect Turn(cliff, [11, 13], []).ayes == [true, true]
 }
 
