@@ -1,11 +1,9 @@
-import ./cliff { Gardener, Ledge, Votes, week_gardeners }
+import ./cliff { Ledge, Votes, week_gardeners }
 import ./harvest { Harvest }
 import ./helpers { Sketch, cliff_of, named_cliff, shares_from }
 import ./plain
 import ./reasoning
-import ./referee { Referee, figures, forecast, has_a_persons_move }
-import ./review { review }
-import ./turn { Turn }
+import ./referee { Referee, closing, figures, forecast, standings }
 
 fn Game.week(self) -> Week {
   :week(week) = @series else panic("the game is a week")
@@ -290,7 +288,7 @@ fn check_move(take game: Game, line: Str, told: [Text], referee: Referee) {
   reply = figures(game.hear(line))
   expect game.day.is_over() == referee.is_over()
   if referee.is_over() {
-    expect reply == told + evening(referee, game.day.par())
+    expect reply == told + referee.evening(game.day.par())
     expect game.week().harvests == [
       Harvest {
         weekday: game.week().weekday,
@@ -303,23 +301,6 @@ fn check_move(take game: Game, line: Str, told: [Text], referee: Referee) {
     expect reply == told + referee.scene()
     check_every_path(game, referee)
   }
-}
-
-// Every vote that a person had a part in gets its review, whose figures review.tests checks.
-fn reviews(referee: Referee) -> List<Text> {
-  var lines = forecast(referee.dawn, referee.dawn.size)
-  for ballot in referee.ballots.filter(ballot => has_a_persons_move(ballot.ledges)) {
-    turn = Turn(Cliff { ledges: ballot.ledges }, ballot.shares, ballot.backers)
-    lines += figures(review(turn))
-  }
-
-  lines
-}
-
-fn evening(referee: Referee, par: Measures) -> List<Text> {
-  won = referee.winnings(:you)
-  beside = if won == par { "No play could win more." } else { "The best play wins {par}." }
-  ["--- Review ---"] + reviews(referee) + ["You carry home {measures(won)}. {beside}"]
 }
 
 // Returns the best shares, and those that give all of the water to one gardener.
@@ -356,79 +337,42 @@ test "a day on any cliff is shown as the referee says" (sketch: Sketch, seat: Si
   if sketch.count > 1 { check_day(game_on(sketch.cliff(seat % sketch.count))) }
 }
 
-// Returns the standings after these rounds, by picking the leader of those left again and again.
-fn plain_standings(rounds: [Referee]) -> List<Text> {
-  numbers = List.filled_by(rounds.size, at => "{at + 1}")
-  var lines: List<Text> = ["--- Standings ---", "round {numbers.join(" ")} in all"]
-  var left = rounds[0].dawn.map(ledge => ledge.gardener)
-  while left.find_min_by(gardener => -plain_total(rounds, gardener)) is some(at) {
-    leader = left.remove(at)
-    winnings = rounds.map(round => "{round.winnings(leader)}").join(" ")
-    lines.push("{leader.title()} {winnings} {plain_total(rounds, leader)}")
-  }
-
-  lines
-}
-
-fn plain_total(rounds: [Referee], gardener: Gardener) -> Int {
-  rounds.sum(round => Int(round.winnings(gardener)))
-}
-
-fn plain_closing(rounds: [Referee]) -> List<Text> {
-  unfinished = "The match is unfinished, so nobody wins."
-  if rounds.is_empty() { return [unfinished] }
-  var lines = List<Text>()
-  for at, round in rounds {
-    lines += ["--- Review of round {at + 1} ---"] + reviews(round)
-  }
-
-  lines += plain_standings(rounds)
-  if rounds.size < rounds[0].dawn.size { return lines + [unfinished] }
-
-  everyone = rounds[0].dawn.map(ledge => ledge.gardener)
-  most = everyone.map(gardener => plain_total(rounds, gardener)).max() else panic("someone played")
-  leaders = everyone.filter(gardener => plain_total(rounds, gardener) == most)
-  names = wording.listed(leaders.map(leader => "{leader.title()}"))
-  if leaders.size == 1 { return lines + ["{names} wins, with {measures(most)}."] }
-  lines + ["{names} tie, with {measures(most)} each."]
-}
-
 // What a person does when asked, whether for shares or for a vote. First they ask for a hint if
 // `asks`, and then they type undo `undos` times.
-data Move { asks: Bool, undos: Undos = 0, is_best: Bool, gifts: [Measures; 6], accept: Bool }
+data Choice { asks: Bool, undos: Undos = 0, is_best: Bool, gifts: [Measures; 6], accept: Bool }
 type Undos = Int where 0 <= it <= 6
 
-// Plays a whole match, going round `moves`, and holds every reply against the referee's.
-fn check_match(cliff: Cliff, moves: [Move]) {
+// Plays a whole match, going round `choices`, and holds every reply against the referee's.
+fn check_match(cliff: Cliff, choices: [Choice]) {
   var game = Game.match_on(cliff), reply = game.greeting()[3..].map(line => line)
   var dawn = cliff.ledges, rounds = List<Referee>(), made = 0
   for number in 1..=dawn.size {
     var referee = Referee { dawn, opening: none }, hints = 0, undos_left = 12
     expect figures(reply) == ["=== Round {number} of {dawn.size} ==="] + referee.scene()
     while not referee.is_over() {
-      move = moves[made % moves.size]
+      choice = choices[made % choices.size]
       made += 1
-      if move.asks {
+      if choice.asks {
         most = referee.in_reach().size - 1
         if hints < most { hints += 1 }
         hint = figures(game.hear("hint"))
         expect hint[..hint.size - 1] == forecast(referee.in_reach(), min(hints, most))
       }
 
-      // A round only has so many, or going round `moves` might never end it.
-      for _ in 0..min(move.undos, undos_left) {
+      // A round only has so many, or going round `choices` might never end it.
+      for _ in 0..min(choice.undos, undos_left) {
         undos_left -= 1
         expect reply_to(edit game, "undo") == [referee.undo()]
       }
 
       // This is what leaving would show.
-      expect figures(game.farewell()) == plain_closing(rounds)
+      expect figures(game.farewell()) == closing(rounds)
 
       falls = referee.ballots.size
-      (line, told) = answer(edit game, edit referee, move)
+      (line, told) = answer(edit game, edit referee, choice)
       if referee.is_over() { rounds.push(referee) }
       rest: List<Text> = if referee.is_over() and number < dawn.size {
-        plain_standings(rounds)
+        standings(rounds)
       } else if not referee.is_over() and referee.ballots.size > falls {
         referee.scene()
       } else {
@@ -438,7 +382,7 @@ fn check_match(cliff: Cliff, moves: [Move]) {
       expect figures(game.hear(line)) == told + rest
     }
 
-    expect figures(game.farewell()) == plain_closing(rounds)
+    expect figures(game.farewell()) == closing(rounds)
     expect game.is_over() == (number == dawn.size)
     if not game.is_over() { reply = game.hear("") }
     for at in 1..dawn.size {
@@ -451,18 +395,23 @@ fn check_match(cliff: Cliff, moves: [Move]) {
 
 // Checks who is asked for what, even after a refused line. Returns the line that makes the move,
 // and what the referee says of it.
-fn answer(edit game: Game, edit referee: Referee, move: Move) -> (Text, List<Text>) {
+fn answer(edit game: Game, edit referee: Referee, choice: Choice) -> (Text, List<Text>) {
   expect game.hear(if referee.awaits_shares() { "yes" } else { "keep" }) fails Refusal { .. }
   expect figures(game.hear("cliff")) == referee.scene()
   if not referee.awaits_shares() {
     voter = referee.voters()[referee.answers.size]
     expect game.prompt() == "> {voter.title()}, do you accept? Type yes or no."
-    return (if move.accept { "yes" } else { "no" }, referee.vote(move.accept))
+    return (if choice.accept { "yes" } else { "no" }, referee.vote(choice.accept))
   }
 
   ledges = referee.in_reach()
   expect game.prompt().starts_with("> {ledges[0].gardener.title()}, share out {ledges[0].water} ")
-  shares = if move.is_best { plain.best(ledges) } else { shares_from(move.gifts, Cliff { ledges }) }
+  shares = if choice.is_best {
+    plain.best(ledges)
+  } else {
+    shares_from(choice.gifts, Cliff { ledges })
+  }
+
   named = List.filled_by(ledges.size, at => "{ledges[at].gardener.title()} {shares[at]}")
   (named.join(", "), referee.propose(shares))
 }
@@ -470,15 +419,15 @@ fn answer(edit game: Game, edit referee: Referee, move: Move) -> (Text, List<Tex
 test "a match on any cliff is shown as the referee says" (
   sketch: Sketch,
   people: [Bool; 6],
-  moves: [Move; 7],
+  choices: [Choice; 7],
 ) {
   cliff = sketch.match_cliff(people)
-  if cliff.needs_a_person() { check_match(cliff, moves) }
+  if cliff.needs_a_person() { check_match(cliff, choices) }
 }
 
 test "the longest match is shown as the referee says" {
   cliff = named_cliff("A B C D E F", [1, 1, 1, 1, 1, 100], [100, 94, 19, 13, 7, 1])
-  check_match(cliff, [Move { asks: true, is_best: false, gifts: [100; 6], accept: false }])
+  check_match(cliff, [Choice { asks: true, is_best: false, gifts: [100; 6], accept: false }])
 }
 
 test "a match is shown as the referee says, however far back each slip is noticed" {
@@ -487,9 +436,9 @@ test "a match is shown as the referee says, however far back each slip is notice
     [1, 1, 1, 1, 1, 100],
     [60, 50, 40, 30, 20, 10],
   )
-  move = Move { asks: true, is_best: false, gifts: [3; 6], accept: false }
-  slips = List.filled(each(1..=7), Move { ..move, gifts: [7; 6], accept: true })
-  check_match(cliff, slips + [Move { ..move, undos: each(1, 2, 6) }] + List.filled(9, move))
+  choice = Choice { asks: true, is_best: false, gifts: [3; 6], accept: false }
+  slips = List.filled(each(1..=7), Choice { ..choice, gifts: [7; 6], accept: true })
+  check_match(cliff, slips + [Choice { ..choice, undos: each(1, 2, 6) }] + List.filled(9, choice))
 }
 
 test "nothing that can be typed tells one earlier vote from the other" {

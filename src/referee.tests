@@ -1,8 +1,10 @@
-// Follows a day by the plain rules, and says what each reply should show. Its lines are squeezed,
-// and leave out the rock and the ripples.
-import ./cliff { Gardener, Ledge, Measures }
+// Follows a day or the rounds of a match by the plain rules, and says what each reply should show.
+// Its lines are squeezed, and leave out the rock and the ripples.
+import ./cliff { Cliff, Gardener, Ledge, Measures }
 import ./helpers { squeezed }
 import ./plain { Ballot }
+import ./review { review }
+import ./turn { Turn }
 import ./wording { does, listed, measures, votes, whom, whose }
 
 // `opening` is a computer's proposal from the top ledge, and `ballots` are the votes so far.
@@ -99,6 +101,62 @@ pub fn Referee.winnings(self, gardener: Gardener) -> Measures {
   last.shares[seat]
 }
 
+// Every vote that a person had a part in gets its review, whose figures review.tests checks.
+fn Referee.reviews(self) -> List<Text> {
+  var lines = forecast(@dawn, @dawn.size)
+  for ballot in @ballots.filter(ballot => has_a_persons_move(ballot.ledges)) {
+    turn = Turn(Cliff { ledges: ballot.ledges }, ballot.shares, ballot.backers)
+    lines += figures(review(turn))
+  }
+
+  lines
+}
+
+// Returns how a day of a week ends.
+pub fn Referee.evening(self, par: Measures) -> List<Text> {
+  won = @winnings(:you)
+  beside = if won == par { "No play could win more." } else { "The best play wins {par}." }
+  ["--- Review ---"] + @reviews() + ["You carry home {measures(won)}. {beside}"]
+}
+
+// Returns the standings after these rounds, by picking the leader of those left again and again.
+pub fn standings(rounds: [Referee]) -> List<Text> {
+  numbers = List.filled_by(rounds.size, at => "{at + 1}")
+  var lines: List<Text> = ["--- Standings ---", "round {numbers.join(" ")} in all"]
+  var left = rounds[0].dawn.map(ledge => ledge.gardener)
+  while left.find_min_by(gardener => -total(rounds, gardener)) is some(at) {
+    leader = left.remove(at)
+    winnings = rounds.map(round => "{round.winnings(leader)}").join(" ")
+    lines.push("{leader.title()} {winnings} {total(rounds, leader)}")
+  }
+
+  lines
+}
+
+fn total(rounds: [Referee], gardener: Gardener) -> Int {
+  rounds.sum(round => Int(round.winnings(gardener)))
+}
+
+// Returns how a match ends, if it ends after these rounds.
+pub fn closing(rounds: [Referee]) -> List<Text> {
+  unfinished = "The match is unfinished, so nobody wins."
+  if rounds.is_empty() { return [unfinished] }
+  var lines = List<Text>()
+  for at, round in rounds {
+    lines += ["--- Review of round {at + 1} ---"] + round.reviews()
+  }
+
+  lines += standings(rounds)
+  if rounds.size < rounds[0].dawn.size { return lines + [unfinished] }
+
+  everyone = rounds[0].dawn.map(ledge => ledge.gardener)
+  most = everyone.map(gardener => total(rounds, gardener)).max() else panic("someone played")
+  leaders = everyone.filter(gardener => total(rounds, gardener) == most)
+  names = listed(leaders.map(leader => "{leader.title()}"))
+  if leaders.size == 1 { return lines + ["{names} wins, with {measures(most)}."] }
+  lines + ["{names} tie, with {measures(most)} each."]
+}
+
 // Returns the first `steps` of the backward reasoning, for the gardeners on these ledges.
 pub fn forecast(ledges: [Ledge], steps: Int) -> List<Text> {
   var lines: List<Text> = [
@@ -115,7 +173,7 @@ pub fn forecast(ledges: [Ledge], steps: Int) -> List<Text> {
   lines
 }
 
-pub fn has_a_persons_move(ledges: [Ledge]) -> Bool {
+fn has_a_persons_move(ledges: [Ledge]) -> Bool {
   ledges.size > 1 and ledges.any(ledge => ledge.gardener is not :computer(_))
 }
 
