@@ -11,9 +11,9 @@ import ./shares { read_shares }
 import ./wording { addressed, measures, whose }
 
 pub type Game {
-  series: Series,
-  day: Day,
-  hints: Size = 0,  // how many steps of today's reasoning have been shown
+  pub readonly series: Series,
+  pub readonly day: Day,
+  pub readonly hints: Size = 0,  // how many steps of today's reasoning have been shown
   has_quit: Bool = false,
 }
   claim @series.is_at(@day)

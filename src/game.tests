@@ -1,18 +1,15 @@
-import ./cliff { Ledge, Votes, week_gardeners }
-import ./harvest { Harvest }
-import ./helpers { Sketch, cliff_of, named_cliff, shares_from }
+import ./cliff { week_gardeners }
+import ./helpers { Sketch, named_cliff }
 import ./plain
+import ./play/games { reply_to, week_of }
 import ./reasoning
-import ./referee { Referee, closing, figures, forecast, standings }
 
-fn Game.week(self) -> Week {
-  :week(week) = @series else panic("the game is a week")
-  week
-}
-
-// Returns what a player sees after the line, whether the game takes it or refuses it.
-fn reply_to(edit game: Game, line: [u8]) -> List<Text> {
-  game.hear(line) catch refusal { [refusal.advice] }
+// Returns a week whose Monday is on this cliff.
+pub fn game_on(cliff: Cliff) -> Game {
+  Game {
+    series: :week(Week { seed: 0, weekday: :monday }),
+    day: Day(cliff, plain.best(cliff.ledges)),
+  }
 }
 
 // With seed 7, Monday has you, Dill and Elder, and Tuesday has Clover, you and Dill.
@@ -106,8 +103,8 @@ test "the summary counts each step that a hint showed once, on its own day" {
     _ = game.hear(line)
   }
 
-  expect game.week().harvests.map(harvest => harvest.hints) == [2, 1, 0]
-  expect game.week().harvests.map(harvest => harvest.won) == [27, 10, 0]
+  expect week_of(game).harvests.map(harvest => harvest.hints) == [2, 1, 0]
+  expect week_of(game).harvests.map(harvest => harvest.won) == [27, 10, 0]
 }
 
 test "a day's cliff doesn't depend on where the week began" (seed: Int) {
@@ -116,7 +113,7 @@ test "a day's cliff doesn't depend on where the week began" (seed: Int) {
     is_new_day = game.day.is_over()
     reply = game.hear(best_move(game.day))
     if is_new_day {
-      expect Game(seed, game.week().weekday).greeting().last_items(reply.size) == reply
+      expect Game(seed, week_of(game).weekday).greeting().last_items(reply.size) == reply
     }
   }
 }
@@ -222,8 +219,8 @@ fn best_move(day: Day) -> Text {
 test "every week can be played to a full bloom" (seed: Int) {
   var game = Game(seed, :monday)
   while not game.is_over() { _ = game.hear(best_move(game.day)) }
-  expect game.week().harvests.map(harvest => harvest.weekday) == Weekday.all
-  expect game.week().harvests.all(harvest => harvest.won == harvest.par)
+  expect week_of(game).harvests.map(harvest => harvest.weekday) == Weekday.all
+  expect week_of(game).harvests.all(harvest => harvest.won == harvest.par)
   expect game.farewell().has("Your garden is in full bloom.")
 }
 
@@ -251,194 +248,6 @@ test "whatever is typed, the replies are whole lines that fit a terminal" (
   }
 
   for line in shown + game.farewell() { expect line.size < 80 and not line.has('\n') }
-}
-
-// Makes each kind of move at each point of the day, and holds every reply against the referee's.
-fn check_every_path(game: Game, referee: Referee) {
-  var looking = copy game
-  expect figures(looking.hear("cliff")) == referee.scene()
-
-  // Hints stop short of the water's own ledge, however many are asked for.
-  ledges = referee.in_reach()
-  for asked in 1..=ledges.size {
-    hint = figures(looking.hear("hint"))
-    steps = min(asked, ledges.size - 1)
-    expect hint[..hint.size - 1] == forecast(ledges, steps) and looking.hints == steps
-  }
-
-  if referee.awaits_shares() {
-    expect game.prompt().starts_with("> Share out {ledges[0].water} measures")
-    for shares in proposals(ledges) {
-      var next = copy referee
-      told = next.propose(shares)
-      check_move(game, shares.map(share => "{share}").join(" "), told, next)
-    }
-  } else {
-    expect game.prompt() == "> Do you accept? Type yes or no."
-    for accept in [true, false] {
-      var next = copy referee
-      told = next.vote(accept)
-      check_move(game, if accept { "y" } else { "n" }, told, next)
-    }
-  }
-}
-
-// `told` is what the referee says of the votes that this line leads to.
-fn check_move(take game: Game, line: Str, told: [Text], referee: Referee) {
-  reply = figures(game.hear(line))
-  expect game.day.is_over() == referee.is_over()
-  if referee.is_over() {
-    expect reply == told + referee.evening(game.day.par())
-    expect game.week().harvests == [
-      Harvest {
-        weekday: game.week().weekday,
-        won: referee.winnings(:you),
-        par: game.day.par(),
-        hints: 0,
-      },
-    ]
-  } else {
-    expect reply == told + referee.scene()
-    check_every_path(game, referee)
-  }
-}
-
-// Returns the best shares, and those that give all of the water to one gardener.
-fn proposals(ledges: [Ledge]) -> List<List<Measures>> {
-  var all = [plain.best(ledges)] + List.filled(ledges.size, List.filled(ledges.size, Measures(0)))
-  for seat in 0..ledges.size { all[seat + 1][seat] = ledges[0].water }
-  all
-}
-
-fn check_day(game: Game) {
-  referee = Referee { dawn: game.day.dawn.ledges, opening: game.day.offer() }
-  expect figures(game.morning()) == ["=== {game.week().weekday.title} ==="] + referee.scene()
-  check_every_path(game, referee)
-}
-
-fn game_on(cliff: Cliff) -> Game {
-  Game {
-    series: :week(Week { seed: 0, weekday: :monday }),
-    day: Day(cliff, plain.best(cliff.ledges)),
-  }
-}
-
-test "however a dealt day is played, it's shown as the referee says" {
-  check_day(Game(each(0..10), each(Weekday.all)))
-}
-
-test "a day is shown as the referee says, however far the water falls" {
-  seat = each(0..6)
-  votes: List<Votes> = List.filled_by(6, at => if at == seat { 6 } else { 1 })
-  check_day(game_on(cliff_of(votes, [60, 50, 40, 30, 20, 10], seat)))
-}
-
-test "a day on any cliff is shown as the referee says" (sketch: Sketch, seat: Size) {
-  if sketch.count > 1 { check_day(game_on(sketch.cliff(seat % sketch.count))) }
-}
-
-// What a person does when asked, whether for shares or for a vote. First they ask for a hint if
-// `asks`, and then they type undo `undos` times.
-data Choice { asks: Bool, undos: Undos = 0, is_best: Bool, gifts: [Measures; 6], accept: Bool }
-type Undos = Int where 0 <= it <= 6
-
-// Plays a whole match, going round `choices`, and holds every reply against the referee's.
-fn check_match(cliff: Cliff, choices: [Choice]) {
-  var game = Game.match_on(cliff), reply = game.greeting()[3..].map(line => line)
-  var dawn = cliff.ledges, rounds = List<Referee>(), made = 0
-  for number in 1..=dawn.size {
-    var referee = Referee { dawn, opening: none }, hints = 0, undos_left = 12
-    expect figures(reply) == ["=== Round {number} of {dawn.size} ==="] + referee.scene()
-    while not referee.is_over() {
-      choice = choices[made % choices.size]
-      made += 1
-      if choice.asks {
-        most = referee.in_reach().size - 1
-        if hints < most { hints += 1 }
-        hint = figures(game.hear("hint"))
-        expect hint[..hint.size - 1] == forecast(referee.in_reach(), min(hints, most))
-      }
-
-      // A round only has so many, or going round `choices` might never end it.
-      for _ in 0..min(choice.undos, undos_left) {
-        undos_left -= 1
-        expect reply_to(edit game, "undo") == [referee.undo()]
-      }
-
-      // This is what leaving would show.
-      expect figures(game.farewell()) == closing(rounds)
-
-      falls = referee.ballots.size
-      (line, told) = answer(edit game, edit referee, choice)
-      if referee.is_over() { rounds.push(referee) }
-      rest: List<Text> = if referee.is_over() and number < dawn.size {
-        standings(rounds)
-      } else if not referee.is_over() and referee.ballots.size > falls {
-        referee.scene()
-      } else {
-        []
-      }
-
-      expect figures(game.hear(line)) == told + rest
-    }
-
-    expect figures(game.farewell()) == closing(rounds)
-    expect game.is_over() == (number == dawn.size)
-    if not game.is_over() { reply = game.hear("") }
-    for at in 1..dawn.size {
-      climber = copy dawn[at].gardener
-      dawn[at].gardener = dawn[at - 1].gardener
-      dawn[at - 1].gardener = climber
-    }
-  }
-}
-
-// Checks who is asked for what, even after a refused line. Returns the line that makes the move,
-// and what the referee says of it.
-fn answer(edit game: Game, edit referee: Referee, choice: Choice) -> (Text, List<Text>) {
-  expect game.hear(if referee.awaits_shares() { "yes" } else { "keep" }) fails Refusal { .. }
-  expect figures(game.hear("cliff")) == referee.scene()
-  if not referee.awaits_shares() {
-    voter = referee.voters()[referee.answers.size]
-    expect game.prompt() == "> {voter.title()}, do you accept? Type yes or no."
-    return (if choice.accept { "yes" } else { "no" }, referee.vote(choice.accept))
-  }
-
-  ledges = referee.in_reach()
-  expect game.prompt().starts_with("> {ledges[0].gardener.title()}, share out {ledges[0].water} ")
-  shares = if choice.is_best {
-    plain.best(ledges)
-  } else {
-    shares_from(choice.gifts, Cliff { ledges })
-  }
-
-  named = List.filled_by(ledges.size, at => "{ledges[at].gardener.title()} {shares[at]}")
-  (named.join(", "), referee.propose(shares))
-}
-
-test "a match on any cliff is shown as the referee says" (
-  sketch: Sketch,
-  people: [Bool; 6],
-  choices: [Choice; 7],
-) {
-  cliff = sketch.match_cliff(people)
-  if cliff.needs_a_person() { check_match(cliff, choices) }
-}
-
-test "the longest match is shown as the referee says" {
-  cliff = named_cliff("A B C D E F", [1, 1, 1, 1, 1, 100], [100, 94, 19, 13, 7, 1])
-  check_match(cliff, [Choice { asks: true, is_best: false, gifts: [100; 6], accept: false }])
-}
-
-test "a match is shown as the referee says, however far back each slip is noticed" {
-  cliff = named_cliff(
-    each("A B C D E F", "A* B C* D E F"),
-    [1, 1, 1, 1, 1, 100],
-    [60, 50, 40, 30, 20, 10],
-  )
-  choice = Choice { asks: true, is_best: false, gifts: [3; 6], accept: false }
-  slips = List.filled(each(1..=7), Choice { ..choice, gifts: [7; 6], accept: true })
-  check_match(cliff, slips + [Choice { ..choice, undos: each(1, 2, 6) }] + List.filled(9, choice))
 }
 
 test "nothing that can be typed tells one earlier vote from the other" {
@@ -591,8 +400,8 @@ fn check_finished_days_stay(games: [Game], line: Str) {
     } else if (before.series, game.series) is (:rounds(was), :rounds(contest)) {
       expect contest.rounds == was.rounds + [game.day]
     } else {
-      harvests = game.week().harvests
-      expect harvests[..harvests.size - 1] == before.week().harvests
+      harvests = week_of(game).harvests
+      expect harvests[..harvests.size - 1] == week_of(before).harvests
     }
   }
 }
