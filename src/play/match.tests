@@ -1,6 +1,31 @@
 // How a match is played, from its first round to its winner.
 import server/scenarios
+import ../game { Game, Refusal }
+import ../helpers { named_cliff }
 import ../main { expect_match }
+import ./games { reply_to }
+
+test "nothing that can be typed tells one earlier vote from the other" {
+  line = each("cliff", "hint", "rules", "undo", "maybe", "quit", "yes", "no")
+  seen = ["yes", "no"].map(vote => {
+    var game = Game.match_on(named_cliff("Dill* Ann Bo Cy", [1, 2, 2, 2], [40, 30, 20, 10]))
+    var lines = reply_to(edit game, vote)
+    lines += reply_to(edit game, line)
+    lines + [game.prompt()] + game.farewell()
+  })
+
+  expect seen[0] == seen[1]
+}
+
+test "a match has rules of its own, in and between rounds" {
+  var game = Game.match_on(named_cliff("Ann Dill*", [2, 1], [9, 3]))
+  rules = game.hear("rules")
+  expect rules[0].starts_with("A match has a round for each ledge.")
+  expect rules.all(line => line.size <= 80)
+  _ = game.hear("keep")
+  expect game.hear("rules") == rules
+  expect game.hear(each("keep", "yes", "cliff", "hint")) fails Refusal { .. }
+}
 
 test "two people and a computer who all play their best tie" with scenarios {
   expect_match(
