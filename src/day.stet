@@ -296,8 +296,8 @@ pub fn Day.winnings(self, gardener: Gardener) -> Measures {
   if turn.cliff.seat_of(gardener) is some(seat) { turn.shares[seat] } else { 0 }
 }
 
-// Returns the most that the person could win from this day of a week.
-pub fn Day.par(self) -> Measures {
+// Returns the day's "best", which is the most that the person could win from this day of a week.
+pub fn Day.best_winnings(self) -> Measures {
   claim never panics except ["deep recursion"]
 
   seat = @dawn.seat_of(:you) else return 0

@@ -19,7 +19,7 @@ test "a rejected person is left above, and the others share less water without t
 
 test "a refusal can bring the water down to the person" {
   var day = Day(cliff_of([2, 2, 2], [30, 20, 10], seat: 1), [22, 8, 0])
-  expect day.offer() == [22, 8, 0] and day.par() == 9
+  expect day.offer() == [22, 8, 0] and day.best_winnings() == 9
   day.vote(false)
   expect day.offer() is none and day.cliff().water() == 20
   day.propose([9, 11])
@@ -29,7 +29,7 @@ test "a refusal can bring the water down to the person" {
 test "a person who's outvoted gets what was offered" {
   var day = Day(cliff_of([2, 2, 2], [30, 20, 10], seat: 2), [20, 10, 0])
   day.vote(false)
-  expect day.winnings(:you) == 0 and day.par() == 0
+  expect day.winnings(:you) == 0 and day.best_winnings() == 0
 }
 
 test "a person alone on the last ledge takes what's left" {
@@ -104,11 +104,11 @@ fn most_by_any_play(day: Day) -> Int {
   most
 }
 
-test "par is the most that any play wins" {
+test "the day's best is the most that any play wins" {
   cliff = cliff_of([each(1, 3), each(1..=3), each(1..=3), 2], [22, 15, 9, 3], seat: each(0..4))
   opening: List<Measures> = each([22, 0, 0, 0], [4, 6, 6, 6], [11, 10, 1, 0], [17, 0, 1, 4])
   day = Day(cliff, opening)
-  expect day.par() == most_by_any_play(day)
+  expect day.best_winnings() == most_by_any_play(day)
 }
 
 test "each person below the proposer votes in turn, even once the result is certain" {

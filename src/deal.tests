@@ -37,7 +37,7 @@ test "each day has the person in their seat, and nobody twice" (seed: Int, weekd
 
 test "every day has water to win, and a way to lose it" (seed: Int, weekday: Weekday) {
   day = deal(seed, weekday)
-  expect day.par() > 0
+  expect day.best_winnings() > 0
   if day.offer() is some(offer) {
     expect Turn(day.dawn, offer, [:you]).is_passed()
     expect not Turn(day.dawn, offer, []).is_passed()
@@ -67,7 +67,7 @@ test "always saying yes is wrong about half of the time" {
   for seed in 0..100 {
     var day = deal(seed, weekday)
     day.vote(true)
-    if day.winnings(:you) < day.par() { mistakes += 1 }
+    if day.winnings(:you) < day.best_winnings() { mistakes += 1 }
   }
 
   expect 35 <= mistakes <= 65

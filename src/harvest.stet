@@ -3,7 +3,7 @@ import ./cliff { Measures }
 import ./deal { Weekday }
 import ./wording { columns, measures }
 
-pub data Harvest { weekday: Weekday, won: Measures, par: Measures, hints: Size }
+pub data Harvest { weekday: Weekday, won: Measures, best: Measures, hints: Size }
 
 table Growth | sprig: Str | verdict: Str {
   blooming   | "--<-<@"   | "Your garden is in full bloom."
@@ -12,14 +12,14 @@ table Growth | sprig: Str | verdict: Str {
   bare       | "."        | "Your garden is dust."
 }
 
-fn growth(won: Int, par: Int) -> Growth {
-  if won >= par { return :blooming }
-  if 4 * won >= 3 * par { return :budding }
+fn growth(won: Int, best: Int) -> Growth {
+  if won >= best { return :blooming }
+  if 4 * won >= 3 * best { return :budding }
   if won > 0 { :sprouting } else { :bare }
 }
 
 pub fn Harvest.sentence(self) -> Text {
-  beside = if @won == @par { "No play could win more." } else { "The best play wins {@par}." }
+  beside = if @won == @best { "No play could win more." } else { "The best play wins {@best}." }
   "You carry home {measures(@won)}. {beside}"
 }
 
@@ -27,17 +27,17 @@ pub fn Harvest.sentence(self) -> Text {
 pub fn ledger(harvests: [Harvest]) -> List<Text> {
   if harvests.is_empty() { return [] }
   won = harvests.sum(harvest => Int(harvest.won))
-  par = harvests.sum(harvest => Int(harvest.par))
+  best = harvests.sum(harvest => Int(harvest.best))
   hints = harvests.sum(harvest => harvest.hints)
 
   var rows: List<List<Text>> = [["", "won", "best", "hints"]]
   for day in harvests {
-    rows.push([day.weekday.title, "{day.won}", "{day.par}", "{day.hints}"])
+    rows.push([day.weekday.title, "{day.won}", "{day.best}", "{day.hints}"])
   }
 
-  rows.push(["In all", "{won}", "{par}", "{hints}"])
+  rows.push(["In all", "{won}", "{best}", "{hints}"])
 
   var lines = columns(rows)
-  for at, day in harvests { lines[at + 1] += "  {growth(day.won, day.par).sprig}" }
-  ["", "=== Your garden ==="] + lines + ["", growth(won, par).verdict]
+  for at, day in harvests { lines[at + 1] += "  {growth(day.won, day.best).sprig}" }
+  ["", "=== Your garden ==="] + lines + ["", growth(won, best).verdict]
 }

@@ -1,5 +1,5 @@
 test "a day's winnings are set beside the best" {
-  harvest = Harvest { weekday: :monday, won: 1, par: 29, hints: 0 }
+  harvest = Harvest { weekday: :monday, won: 1, best: 29, hints: 0 }
   expect harvest.sentence() == "You carry home 1 measure. The best play wins 29."
   expect Harvest { ..harvest, won: 29 }.sentence()
     == "You carry home 29 measures. No play could win more."
@@ -7,10 +7,10 @@ test "a day's winnings are set beside the best" {
 
 test "each day's plant grows with its water" {
   harvests = [
-    Harvest { weekday: :monday, won: 29, par: 29, hints: 2 },
-    Harvest { weekday: :tuesday, won: 9, par: 12, hints: 0 },
-    Harvest { weekday: :wednesday, won: 8, par: 12, hints: 1 },
-    Harvest { weekday: :thursday, won: 0, par: 7, hints: 0 },
+    Harvest { weekday: :monday, won: 29, best: 29, hints: 2 },
+    Harvest { weekday: :tuesday, won: 9, best: 12, hints: 0 },
+    Harvest { weekday: :wednesday, won: 8, best: 12, hints: 1 },
+    Harvest { weekday: :thursday, won: 0, best: 7, hints: 0 },
   ]
 
   expect ledger(harvests)[1..].join("\n") == """

@@ -113,9 +113,9 @@ fn Referee.reviews(self) -> List<Text> {
 }
 
 // Returns how a day of a week ends.
-pub fn Referee.evening(self, par: Measures) -> List<Text> {
+pub fn Referee.evening(self, best: Measures) -> List<Text> {
   won = @winnings(:you)
-  beside = if won == par { "No play could win more." } else { "The best play wins {par}." }
+  beside = if won == best { "No play could win more." } else { "The best play wins {best}." }
   ["--- Review ---"] + @reviews() + ["You carry home {measures(won)}. {beside}"]
 }
 

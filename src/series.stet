@@ -22,7 +22,7 @@ pub spec fn Series.is_at(self, day: Day) -> Bool {
       or (week.harvests.last() is some(harvest)
         and harvest.weekday == week.weekday
         and harvest.won == day.winnings(:you)
-        and harvest.par == day.par())
+        and harvest.best == day.best_winnings())
     :rounds(contest) => if day.is_over() {
       contest.rounds.size > 0 and contest.rounds[contest.rounds.size - 1] == day
     } else {
@@ -75,7 +75,13 @@ pub fn Series.record(edit self, day: Day, hints: Size) -> List<Text> {
 
   match edit self {
     :week(week) => {
-      harvest = Harvest { weekday: week.weekday, won: day.winnings(:you), par: day.par(), hints }
+      harvest = Harvest {
+        weekday: week.weekday,
+        won: day.winnings(:you),
+        best: day.best_winnings(),
+        hints,
+      }
+
       week.harvests.push(harvest)
       ["", "--- Review ---"] + review_day(day) + ["", harvest.sentence()]
     }

@@ -44,12 +44,12 @@ fn check_move(take game: Game, line: Str, told: [Text], referee: Referee) {
   reply = figures(game.hear(line))
   expect game.day.is_over() == referee.is_over()
   if referee.is_over() {
-    expect reply == told + referee.evening(game.day.par())
+    expect reply == told + referee.evening(game.day.best_winnings())
     expect week_of(game).harvests == [
       Harvest {
         weekday: week_of(game).weekday,
         won: referee.winnings(:you),
-        par: game.day.par(),
+        best: game.day.best_winnings(),
         hints: 0,
       },
     ]

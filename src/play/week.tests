@@ -115,7 +115,7 @@ test "every week can be played to a full bloom" (seed: Int) {
   var game = Game(seed, :monday)
   while not game.is_over() { _ = game.hear(best_move(game.day)) }
   expect week_of(game).harvests.map(harvest => harvest.weekday) == Weekday.all
-  expect week_of(game).harvests.all(harvest => harvest.won == harvest.par)
+  expect week_of(game).harvests.all(harvest => harvest.won == harvest.best)
   expect game.farewell().has("Your garden is in full bloom.")
 }
 

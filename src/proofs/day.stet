@@ -29,31 +29,33 @@ pub proof fn waiting_pays_what_was_expected(day: Day, at: Size) {
   turn.best_shares_pass(next, reasoning.expectations(next.cliff))
 }
 
-// In a week, no play wins more than par, and the play that the backward reasoning recommends wins
-// just that.
-pub proof fn par_is_the_most_to_be_won(day: Day) {
+// In a week, no play wins more than the day's best, and the play that the backward reasoning
+// recommends wins just that.
+pub proof fn no_play_beats_the_best(day: Day) {
   require day.dawn.is_solo(), day.is_over()
-  claim day.winnings(:you) <= day.par()
-  claim if every turn in day.turns { is_best_play(turn) } { day.winnings(:you) == day.par() }
+  claim day.winnings(:you) <= day.best_winnings()
+  claim if every turn in day.turns { is_best_play(turn) } {
+    day.winnings(:you) == day.best_winnings()
+  }
 
   if day.dawn.seat_of(:you) is some(seat) {
     if seat == 0 {
       best_shares_bound_winnings(day, 0, seat)
     } else {
-      par_of_a_voter(day, seat, reasoning.expectations(day.dawn))
+      best_winnings_of_a_voter(day, seat, reasoning.expectations(day.dawn))
     }
   }
 }
 
-proof fn par_of_a_voter(day: Day, seat: Size, expected: [Measures]) {
+proof fn best_winnings_of_a_voter(day: Day, seat: Size, expected: [Measures]) {
   require day.dawn.is_solo(),
     day.is_over(),
     day.dawn.seat_of(:you) == seat,
     day.turns[0].cliff == day.dawn
   require expected == reasoning.expectations(day.dawn), 0 < seat < expected.size
-  claim day.winnings(:you) <= day.par()
+  claim day.winnings(:you) <= day.best_winnings()
   claim if is_best_play(day.turns[0]) and (day.turns.size == 1 or is_best_play(day.turns[1])) {
-    day.winnings(:you) == day.par()
+    day.winnings(:you) == day.best_winnings()
   }
 
   vote_decides_the_opening(day.turns[0], seat)
@@ -65,7 +67,7 @@ proof fn par_of_a_voter(day: Day, seat: Size, expected: [Measures]) {
   }
 }
 
-// A turn goes as `par` supposes that it would, and saying yes never sinks a proposal.
+// A turn goes as `best_winnings` supposes that it would, and saying yes never sinks a proposal.
 proof fn vote_decides_the_opening(first: Turn, seat: Size) {
   require first.cliff.is_solo(), first.cliff.seat_of(:you) == seat, seat > 0
   claim first.is_passed()
