@@ -4,7 +4,7 @@ part proofs/game
 import ./cliff { Cliff, Measures }
 import ./day { Day }
 import ./deal { Weekday, deal }
-import ./rounds { Match }
+import ./match { Match }
 import ./screens
 import ./series { Series, Week }
 import ./shares { read_shares }
@@ -38,8 +38,8 @@ pub fn Game.match_on(cliff: Cliff) -> Game {
   require cliff.needs_a_person()
   claim result.day.is_unplayed()
 
-  contest = Match(cliff)
-  Game { day: contest.next_round(), series: :rounds(contest) }
+  the_match = Match(cliff)
+  Game { day: the_match.next_round(), series: :match(the_match) }
 }
 
 pub fn Game.is_over(self) -> Bool { @has_quit or (@day.is_over() and not @series.has_next()) }
@@ -73,8 +73,8 @@ pub fn Game.hear(edit self, line: [u8]) -> List<Text> {
   claim if fails { identical(self, old self) }
 
   // A match ends with its last round or on `quit`, and in no other way.
-  claim if @series is :rounds(contest) {
-    @is_over() == (contest.is_finished() or request_in(line) is some("quit"))
+  claim if @series is :match(the_match) {
+    @is_over() == (the_match.is_finished() or request_in(line) is some("quit"))
   }
 
   // In a round, `undo` takes back one move if there's one whose votes are yet to be shown. Any
@@ -135,7 +135,7 @@ pub fn Game.hear(edit self, line: [u8]) -> List<Text> {
 
 // Says whether the line is `undo`, typed in a round of a match.
 spec fn Game.takes_as_undo(self, line: [u8]) -> Bool {
-  @series is :rounds(_) and not @day.is_over() and request_in(line) is some("undo")
+  @series is :match(_) and not @day.is_over() and request_in(line) is some("undo")
 }
 
 spec fn Game.differs_only_in_day(self, before: Game) -> Bool {

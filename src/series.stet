@@ -4,11 +4,11 @@ import ./day { Day }
 import ./deal { Weekday, deal }
 import ./harvest { Harvest, ledger }
 import ./review { review_day }
-import ./rounds { Match, is_round }
+import ./match { Match, is_round }
 import ./screens
 import ./standings { closing, standings }
 
-pub type Series = week(Week) | rounds(Match)
+pub type Series = week(Week) | match(Match)
 
 pub data Week { seed: Int, weekday: Weekday, harvests: List<Harvest> = [] }
 
@@ -23,10 +23,10 @@ pub spec fn Series.is_at(self, day: Day) -> Bool {
         and harvest.weekday == week.weekday
         and harvest.won == day.winnings(:you)
         and harvest.best == day.best_winnings())
-    :rounds(contest) => if day.is_over() {
-      contest.rounds.size > 0 and contest.rounds[contest.rounds.size - 1] == day
+    :match(the_match) => if day.is_over() {
+      the_match.rounds.size > 0 and the_match.rounds[the_match.rounds.size - 1] == day
     } else {
-      is_round(day, contest.cliff, contest.rounds.size)
+      is_round(day, the_match.cliff, the_match.rounds.size)
     }
   }
 }
@@ -39,10 +39,10 @@ pub spec fn Series.keeps_days_of(self, before: Series, added: Size) -> Bool {
       and week.seed == was.seed
       and week.harvests.size == was.harvests.size + added
       and week.harvests[..was.harvests.size] == was.harvests
-    :rounds(was) => self is :rounds(contest)
-      and contest.cliff == was.cliff
-      and contest.rounds.size == was.rounds.size + added
-      and contest.rounds[..was.rounds.size] == was.rounds
+    :match(was) => self is :match(the_match)
+      and the_match.cliff == was.cliff
+      and the_match.rounds.size == was.rounds.size + added
+      and the_match.rounds[..was.rounds.size] == was.rounds
   }
 }
 
@@ -50,7 +50,7 @@ pub spec fn Series.keeps_days_of(self, before: Series, added: Size) -> Bool {
 pub fn Series.has_next(self) -> Bool {
   match self {
     :week(week) => week.tomorrow() is not none
-    :rounds(contest) => not contest.is_finished()
+    :match(the_match) => not the_match.is_finished()
   }
 }
 
@@ -63,14 +63,17 @@ pub fn Series.start_next(edit self) -> Day {
       week.weekday = week.tomorrow() else panic("the game ends with the last day")
       deal(week.seed, week.weekday)
     }
-    :rounds(contest) => contest.next_round()
+    :match(the_match) => the_match.next_round()
   }
 }
 
 // Records a finished day, and returns what's said of it at once.
 pub fn Series.record(edit self, day: Day, hints: Size) -> List<Text> {
   require day.is_over()
-  proved require if self is :rounds(contest) { is_round(day, contest.cliff, contest.rounds.size) }
+  proved require if self is :match(the_match) {
+    is_round(day, the_match.cliff, the_match.rounds.size)
+  }
+
   claim @is_at(day)
 
   match edit self {
@@ -85,11 +88,11 @@ pub fn Series.record(edit self, day: Day, hints: Size) -> List<Text> {
       week.harvests.push(harvest)
       ["", "--- Review ---"] + review_day(day) + ["", harvest.sentence()]
     }
-    :rounds(contest) => {
-      contest.record(day)
+    :match(the_match) => {
+      the_match.record(day)
 
       // The last standings follow the reviews, in the farewell.
-      if contest.is_finished() { [] } else { standings(contest) }
+      if the_match.is_finished() { [] } else { standings(the_match) }
     }
   }
 }
@@ -98,7 +101,7 @@ pub fn Series.record(edit self, day: Day, hints: Size) -> List<Text> {
 pub fn Series.gardeners(self) -> List<Gardener> {
   match self {
     :week(_) => week_gardeners
-    :rounds(contest) => contest.cliff.gardeners()
+    :match(the_match) => the_match.cliff.gardeners()
   }
 }
 
@@ -115,7 +118,7 @@ pub fn Series.is_left_by(self, request: Str) -> Bool {
   request == "quit" or (self is :week(_) and request is "q" | "exit")
 }
 
-pub fn Series.allows_undo(self) -> Bool { self is :rounds(_) }
+pub fn Series.allows_undo(self) -> Bool { self is :match(_) }
 
 pub fn Series.word_for_day(self) -> Str {
   if self is :week(_) { "day" } else { "round" }
@@ -125,7 +128,8 @@ pub fn Series.word_for_day(self) -> Str {
 pub fn Series.heading(self) -> Text {
   match self {
     :week(week) => "=== {week.weekday.title} ==="
-    :rounds(contest) => "=== Round {contest.rounds.size + 1} of {contest.cliff.ledges.size} ==="
+    :match(the_match) =>
+      "=== Round {the_match.rounds.size + 1} of {the_match.cliff.ledges.size} ==="
   }
 }
 
@@ -133,6 +137,6 @@ pub fn Series.farewell(self) -> List<Text> {
   match self {
     :week(week) =>
       ledger(week.harvests) + ["To play these cliffs again, start with --seed {week.seed}."]
-    :rounds(contest) => closing(contest)
+    :match(the_match) => closing(the_match)
   }
 }

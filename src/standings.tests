@@ -3,15 +3,15 @@ import ./helpers { named_cliff }
 
 // The top gardener has all the say, and shares each round's 9 measures as given.
 fn played(deals: [List<Measures>]) -> Match {
-  var contest = Match(named_cliff("Cy Ann", [2, 1], [9, 1]))
+  var the_match = Match(named_cliff("Cy Ann", [2, 1], [9, 1]))
   for shares in deals {
-    var day = contest.next_round()
+    var day = the_match.next_round()
     day.propose(shares)
     day.vote(true)
-    contest.record(day)
+    the_match.record(day)
   }
 
-  contest
+  the_match
 }
 
 test "the standings give winnings by round and in all, from the highest total down" {

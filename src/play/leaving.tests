@@ -40,8 +40,8 @@ fn check_finished_days_stay(games: [Game], line: Str) {
     _ = reply_to(edit game, line)
     if before.day.is_over() or not game.day.is_over() {
       expect game.farewell() == before.farewell()
-    } else if (before.series, game.series) is (:rounds(was), :rounds(contest)) {
-      expect contest.rounds == was.rounds + [game.day]
+    } else if (before.series, game.series) is (:match(was), :match(the_match)) {
+      expect the_match.rounds == was.rounds + [game.day]
     } else {
       harvests = week_of(game).harvests
       expect harvests[..harvests.size - 1] == week_of(before).harvests

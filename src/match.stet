@@ -1,11 +1,12 @@
 // A match: a round for each ledge, with everyone one ledge higher each time.
-part proofs/rounds
+part proofs/match
 
 import ./cliff { Cliff, Gardener, Ledge, Measures }
 import ./day { Day }
 import ./reasoning
 import ./turn
 
+// `match` is a reserved word, so a variable that holds one is called `the_match`.
 pub type Match {
   pub readonly cliff: Cliff,       // as it stands in the first round
   pub readonly rounds: List<Day>,  // those that are finished

@@ -2,8 +2,8 @@ import ./helpers { Sketch, named_cliff }
 import ./plain
 
 // Plays the next round. People propose as computers would, and vote so too unless `all_refuse`.
-fn play_round(edit contest: Match, all_refuse: Bool = false) {
-  var day = contest.next_round()
+fn play_round(edit the_match: Match, all_refuse: Bool = false) {
+  var day = the_match.next_round()
   while not day.is_over() {
     ledges = day.cliff().ledges
     if day.offer() is some(offer) {
@@ -14,13 +14,13 @@ fn play_round(edit contest: Match, all_refuse: Bool = false) {
     }
   }
 
-  contest.record(day)
+  the_match.record(day)
 }
 
 test "everyone climbs one ledge, the top gardener goes to the bottom, and the ledges stay" {
-  var contest = Match(named_cliff("Ann Dill* Bo", [3, 4, 6], [39, 30, 20]))
-  while not contest.is_finished() { play_round(edit contest) }
-  expect contest.rounds.map(round => round.dawn)
+  var the_match = Match(named_cliff("Ann Dill* Bo", [3, 4, 6], [39, 30, 20]))
+  while not the_match.is_finished() { play_round(edit the_match) }
+  expect the_match.rounds.map(round => round.dawn)
     == ["Ann Dill* Bo", "Dill* Bo Ann", "Bo Ann Dill*"].map(names => {
       named_cliff(names, [3, 4, 6], [39, 30, 20])
     })
@@ -32,26 +32,26 @@ test "if all play as computers would, all tie with the top ledge's water" (
 ) {
   cliff = sketch.match_cliff(people)
   if not cliff.needs_a_person() { return }
-  var contest = Match(cliff)
-  while not contest.is_finished() {
-    expect contest.winners().is_empty()
-    play_round(edit contest)
+  var the_match = Match(cliff)
+  while not the_match.is_finished() {
+    expect the_match.winners().is_empty()
+    play_round(edit the_match)
   }
 
-  expect cliff.gardeners().all(gardener => contest.total(gardener) == cliff.water())
-  expect contest.winners() == cliff.gardeners() and contest.ranking() == cliff.gardeners()
+  expect cliff.gardeners().all(gardener => the_match.total(gardener) == cliff.water())
+  expect the_match.winners() == cliff.gardeners() and the_match.ranking() == cliff.gardeners()
 }
 
 test "the highest total wins, and leads the ranking" {
   cliff = named_cliff("Ann Dill* Bo", [3, 4, 6], [39, 30, 20])
-  var contest = Match(cliff)
-  while not contest.is_finished() { play_round(edit contest, all_refuse: true) }
+  var the_match = Match(cliff)
+  while not the_match.is_finished() { play_round(edit the_match, all_refuse: true) }
 
   // Dill takes Ann's 10, then Ann is left the last 20, and then Ann buys Dill for 21.
-  expect cliff.gardeners().map(gardener => contest.total(gardener)) == [58, 31, 0]
-  expect contest.winners() == [:person("Ann")]
+  expect cliff.gardeners().map(gardener => the_match.total(gardener)) == [58, 31, 0]
+  expect the_match.winners() == [:person("Ann")]
 
-  contest = Match(named_cliff("Ann Bo Dill*", [1, 1, 1], [39, 30, 20]))
-  play_round(edit contest, all_refuse: true)
-  expect contest.ranking().map(gardener => gardener.name()) == ["dill", "bo", "ann"]
+  the_match = Match(named_cliff("Ann Bo Dill*", [1, 1, 1], [39, 30, 20]))
+  play_round(edit the_match, all_refuse: true)
+  expect the_match.ranking().map(gardener => gardener.name()) == ["dill", "bo", "ann"]
 }
