@@ -3,11 +3,12 @@ part proofs/game
 
 import ./cliff { Cliff, Measures }
 import ./day { Day }
-import ./deal { Weekday, deal }
+import ./deal { Weekday }
 import ./match { Match }
 import ./screens
-import ./series { Series, Week }
+import ./series { Series }
 import ./shares { read_shares }
+import ./week { Week }
 import ./wording { addressed, measures, whose }
 
 pub type Game {
@@ -31,7 +32,8 @@ pub data Refusal { advice: Text }
 pub fn Game.new(seed: Int, weekday: Weekday) -> Game {
   claim result.day.is_unplayed()
 
-  Game { series: :week(Week { seed, weekday }), day: deal(seed, weekday) }
+  week = Week(seed, weekday)
+  Game { day: week.today(), series: :week(week) }
 }
 
 pub fn Game.match_on(cliff: Cliff) -> Game {

@@ -5,10 +5,7 @@ import ./play/games { reply_to }
 
 // Returns a week whose Monday is on this cliff.
 pub fn game_on(cliff: Cliff) -> Game {
-  Game {
-    series: :week(Week { seed: 0, weekday: :monday }),
-    day: Day(cliff, plain.best(cliff.ledges)),
-  }
+  Game { series: :week(Week(0, :monday)), day: Day(cliff, plain.best(cliff.ledges)) }
 }
 
 // With seed 7, Monday has you, Dill and Elder, and Tuesday has Clover, you and Dill.

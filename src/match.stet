@@ -15,26 +15,6 @@ pub type Match {
   claim @rounds.size <= @cliff.ledges.size
   claim every at, round in @rounds { round.is_over() and is_round(round, @cliff, at) }
 
-// Says whether the day is played after this many climbs, with no guess on the top ledge.
-pub spec fn is_round(day: Day, first: Cliff, climbs: Int) -> Bool {
-  is_climbed(day.dawn, first, climbs) and day.opening == reasoning.best_shares(day.dawn)
-}
-
-// Says whether everyone has climbed this many ledges, going from the top to the bottom, and left
-// the votes and the water where they were.
-spec fn is_climbed(cliff: Cliff, first: Cliff, climbs: Int) -> Bool {
-  count = first.ledges.size
-  0 <= climbs < count and cliff.ledges.size == count and every seat, ledge in cliff.ledges {
-    ledge.votes == first.ledges[seat].votes
-      and ledge.water == first.ledges[seat].water
-      and ledge.gardener == first.ledges[start_of(seat, climbs, count)].gardener
-  }
-}
-
-spec fn start_of(seat: Int, climbs: Int, count: Int) -> Int {
-  if seat + climbs < count { seat + climbs } else { seat + climbs - count }
-}
-
 pub fn Match.new(cliff: Cliff) -> Match {
   require cliff.needs_a_person()
   claim result.cliff == cliff and result.rounds.is_empty()
@@ -74,13 +54,6 @@ pub fn Match.record(edit self, round: Day) {
   @rounds.push(round)
 }
 
-// The gardener's shares of the proposals that ended these rounds, added up.
-spec fn won(rounds: [Day], gardener: Gardener) -> Int {
-  round = rounds.last() else return 0
-  here = if round.turns.last() is some(turn) { turn.share_of(gardener) } else { 0 }
-  won(rounds[..rounds.size - 1], gardener) + here
-}
-
 // Returns what the gardener has won in the finished rounds.
 pub fn Match.total(self, gardener: Gardener) -> Int {
   claim result == won(@rounds, gardener)
@@ -110,4 +83,48 @@ pub fn Match.winners(self) -> List<Gardener> {
   if not @is_finished() { return [] }
   everyone = @cliff.gardeners()
   everyone.filter(gardener => everyone.all(other => @total(other) <= @total(gardener)))
+}
+
+// Says whether this day was the last round to be recorded, if it's over, and otherwise the next.
+pub spec fn Match.is_at(self, day: Day) -> Bool {
+  if day.is_over() {
+    @rounds.size > 0 and @rounds[@rounds.size - 1] == day
+  } else {
+    is_round(day, @cliff, @rounds.size)
+  }
+}
+
+// Says whether this is the match `before`, with every round that was finished then still as it was,
+// and `added` more after them.
+pub spec fn Match.keeps_rounds_of(self, before: Match, added: Size) -> Bool {
+  @cliff == before.cliff
+    and @rounds.size == before.rounds.size + added
+    and @rounds[..before.rounds.size] == before.rounds
+}
+
+// Says whether the day is played after this many climbs, with no guess on the top ledge.
+pub spec fn is_round(day: Day, first: Cliff, climbs: Int) -> Bool {
+  is_climbed(day.dawn, first, climbs) and day.opening == reasoning.best_shares(day.dawn)
+}
+
+// Says whether everyone has climbed this many ledges, going from the top to the bottom, and left
+// the votes and the water where they were.
+spec fn is_climbed(cliff: Cliff, first: Cliff, climbs: Int) -> Bool {
+  count = first.ledges.size
+  0 <= climbs < count and cliff.ledges.size == count and every seat, ledge in cliff.ledges {
+    ledge.votes == first.ledges[seat].votes
+      and ledge.water == first.ledges[seat].water
+      and ledge.gardener == first.ledges[start_of(seat, climbs, count)].gardener
+  }
+}
+
+spec fn start_of(seat: Int, climbs: Int, count: Int) -> Int {
+  if seat + climbs < count { seat + climbs } else { seat + climbs - count }
+}
+
+// The gardener's shares of the proposals that ended these rounds, added up.
+spec fn won(rounds: [Day], gardener: Gardener) -> Int {
+  round = rounds.last() else return 0
+  here = if round.turns.last() is some(turn) { turn.share_of(gardener) } else { 0 }
+  won(rounds[..rounds.size - 1], gardener) + here
 }

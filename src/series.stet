@@ -1,55 +1,19 @@
 // All that differs between a week and a match. Within a day or a round, they're played alike.
 import ./cliff { Gardener, week_gardeners }
 import ./day { Day }
-import ./deal { Weekday, deal }
-import ./harvest { Harvest, ledger }
+import ./harvest { ledger }
 import ./review { review_day }
 import ./match { Match, is_round }
 import ./screens
 import ./standings { closing, standings }
+import ./week { Week }
 
 pub type Series = week(Week) | match(Match)
-
-pub data Week { seed: Int, weekday: Weekday, harvests: List<Harvest> = [] }
-
-fn Week.tomorrow(self) -> Weekday? { Weekday.all.get(Int(@weekday) + 1) }
-
-// Says whether this day was the last to be recorded, if it's over. If it isn't, a match has to be
-// waiting for it as its next round.
-pub spec fn Series.is_at(self, day: Day) -> Bool {
-  match self {
-    :week(week) => not day.is_over()
-      or (week.harvests.last() is some(harvest)
-        and harvest.weekday == week.weekday
-        and harvest.won == day.winnings(:you)
-        and harvest.best == day.best_winnings())
-    :match(the_match) => if day.is_over() {
-      the_match.rounds.size > 0 and the_match.rounds[the_match.rounds.size - 1] == day
-    } else {
-      is_round(day, the_match.cliff, the_match.rounds.size)
-    }
-  }
-}
-
-// Says whether this is the same week or match as `before`, with every day that was finished then
-// still as it was, and `added` more after them.
-pub spec fn Series.keeps_days_of(self, before: Series, added: Size) -> Bool {
-  match before {
-    :week(was) => self is :week(week)
-      and week.seed == was.seed
-      and week.harvests.size == was.harvests.size + added
-      and week.harvests[..was.harvests.size] == was.harvests
-    :match(was) => self is :match(the_match)
-      and the_match.cliff == was.cliff
-      and the_match.rounds.size == was.rounds.size + added
-      and the_match.rounds[..was.rounds.size] == was.rounds
-  }
-}
 
 // Says whether there's another day after the one that was last recorded.
 pub fn Series.has_next(self) -> Bool {
   match self {
-    :week(week) => week.tomorrow() is not none
+    :week(week) => week.has_next()
     :match(the_match) => not the_match.is_finished()
   }
 }
@@ -59,10 +23,7 @@ pub fn Series.start_next(edit self) -> Day {
   claim result.is_unplayed() and @is_at(result)
 
   match edit self {
-    :week(week) => {
-      week.weekday = week.tomorrow() else panic("the game ends with the last day")
-      deal(week.seed, week.weekday)
-    }
+    :week(week) => week.start_next_day()
     :match(the_match) => the_match.next_round()
   }
 }
@@ -78,14 +39,7 @@ pub fn Series.record(edit self, day: Day, hints: Size) -> List<Text> {
 
   match edit self {
     :week(week) => {
-      harvest = Harvest {
-        weekday: week.weekday,
-        won: day.winnings(:you),
-        best: day.best_winnings(),
-        hints,
-      }
-
-      week.harvests.push(harvest)
+      harvest = week.record(day, hints)
       ["", "--- Review ---"] + review_day(day) + ["", harvest.sentence()]
     }
     :match(the_match) => {
@@ -138,5 +92,21 @@ pub fn Series.farewell(self) -> List<Text> {
     :week(week) =>
       ledger(week.harvests) + ["To play these cliffs again, start with --seed {week.seed}."]
     :match(the_match) => closing(the_match)
+  }
+}
+
+// Says whether this day is the one that's being played, or else the last to be recorded.
+pub spec fn Series.is_at(self, day: Day) -> Bool {
+  match self {
+    :week(week) => week.is_at(day)
+    :match(the_match) => the_match.is_at(day)
+  }
+}
+
+// Says whether this is the week or match `before`, with just `added` more days or rounds recorded.
+pub spec fn Series.keeps_days_of(self, before: Series, added: Size) -> Bool {
+  match before {
+    :week(was) => self is :week(week) and week.keeps_days_of(was, added)
+    :match(was) => self is :match(the_match) and the_match.keeps_rounds_of(was, added)
   }
 }

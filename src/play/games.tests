@@ -1,7 +1,7 @@
 // Helpers for the tests that play whole games.
 import ../game { Game }
 import ../helpers { named_cliff }
-import ../series { Week }
+import ../week { Week }
 
 pub fn week_of(game: Game) -> Week {
   :week(week) = game.series else panic("the game is a week")
