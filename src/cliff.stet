@@ -27,6 +27,10 @@ pub const week_gardeners: List<Gardener> = [
 
 pub fn Gardener.is_person(self) -> Bool { self is not :computer(_) }
 
+// Says whether a review may tell what this gardener would have taken. A week holds you to the
+// backward reasoning, but nobody knows what a person in a match would settle for.
+pub fn Gardener.has_a_known_price(self) -> Bool { self is not :person(_) }
+
 // Returns the name as it's shown.
 pub fn Gardener.title(self) -> Str {
   match self {

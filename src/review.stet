@@ -4,7 +4,7 @@ import ./day { Day }
 import ./reasoning { accepts, best_shares, expectations, price }
 import ./screens
 import ./turn { Turn }
-import ./wording { columns, listed, votes, whom, whose }
+import ./wording { columns, for_whom, listed, votes, was, whom, whose_title }
 
 // Gives the backward reasoning, and reviews each proposal that a person made or voted on. In the
 // others, computers paid exact prices.
@@ -132,9 +132,7 @@ fn verdict_on_shares(turn: Turn, cheapest: [Measures]) -> List<Text> {
     gardener = turn.cliff.ledges[seat].gardener
     is_needed = cheapest[seat] > 0
     if is_needed { bought.push(whom(gardener)) }
-
-    // Nobody knows what a person in a match would have taken.
-    if gardener is not :person(_) {
+    if gardener.has_a_known_price() {
       lines += remarks(gardener, turn.shares[seat], price(expected[seat]), is_needed)
     }
   }
@@ -181,23 +179,19 @@ fn verdicts_on_votes(turn: Turn) -> List<Text> {
 // Judges one person's vote, with all the others as they were cast.
 fn verdict_on_vote(turn: Turn, seat: Size) -> Text {
   voter = turn.cliff.ledges[seat].gardener
-  is_you = voter == :you
   if turn.with_vote_changed(seat).is_passed() == turn.is_passed() {
-    return "{if is_you { "Your" } else { whose(voter) }} vote couldn't change the result."
+    return "{whose_title(voter)} vote couldn't change the result."
   }
 
   accepted = turn.ayes[seat]
   offered = turn.shares[seat]
   waiting = expectations(turn.cliff)[seat]
-  voter_was = if is_you { "You were" } else { "{voter.title()} was" }
   judgment = if offered == waiting {
-    "{voter_was} free"
+    "{was(voter)} free"
   } else if accepted == (offered > waiting) {
-    "{voter_was} right"
-  } else if is_you {
-    "It was a mistake"
+    "{was(voter)} right"
   } else {
-    "It was a mistake for {voter.title()}"
+    for_whom("It was a mistake", voter)
   }
 
   choice = if accepted { "accept" } else { "refuse" }

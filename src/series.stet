@@ -1,4 +1,6 @@
-// All that differs between a week and a match. Within a day or a round, they're played alike.
+// A week or a match, for the game to play without asking which. A round is played like a day.
+// They also differ in who plays: `you` in a week, and people with names in a match. cliff.stet and
+// wording.stet deal with that.
 import ./cliff { Gardener, week_gardeners }
 import ./day { Day }
 import ./harvest { ledger }

@@ -11,6 +11,16 @@ pub fn whose(gardener: Gardener) -> Text {
   if gardener == :you { "your" } else { "{gardener.title()}'s" }
 }
 
+// Starts a sentence, as in "Your" or "Aster's".
+pub fn whose_title(gardener: Gardener) -> Text {
+  if gardener == :you { "Your" } else { "{gardener.title()}'s" }
+}
+
+// Starts a sentence, as in "You were" or "Aster was".
+pub fn was(gardener: Gardener) -> Text {
+  if gardener == :you { "You were" } else { "{gardener.title()} was" }
+}
+
 // Starts a sentence, as in "You propose" or "Aster proposes".
 pub fn does(gardener: Gardener, verb: Str) -> Text {
   if gardener == :you { "You {verb}" } else { "{gardener.title()} {verb}s" }
@@ -19,6 +29,11 @@ pub fn does(gardener: Gardener, verb: Str) -> Text {
 // Starts a prompt, as in "Share" or "Ann, share".
 pub fn addressed(person: Gardener, word: Str) -> Text {
   if person == :you { word } else { "{person.title()}, {word.lower_ascii()}" }
+}
+
+// Adds whom a phrase is about, as in "It was a mistake for Ann". For you, that goes without saying.
+pub fn for_whom(phrase: Str, person: Gardener) -> Text {
+  if person == :you { phrase } else { "{phrase} for {person.title()}" }
 }
 
 pub fn measures(count: Int) -> Text { count.with_noun("measure", "measures") }
