@@ -1,5 +1,6 @@
-// One waterfall, from the top ledge until a proposal passes.
-part proofs/day
+// One waterfall, from the top ledge until a proposal passes. A person's `propose` or `vote` goes
+// into the poll. Once all have voted, the poll becomes a turn, and computers play on from there.
+part specs/day, proofs/day
 
 import ./cliff { Cliff, Gardener, Ledge, Measures }
 import ./reasoning
@@ -54,103 +55,6 @@ fn Poll.vote_of(self, gardener: Gardener) -> Bool? {
 // Who made a move, and of which kind. It leaves out how they voted, which is still private.
 pub type Move = proposal(Gardener) | vote(Gardener)
 
-// Says whether a person has a proposal to make or a vote to cast, with these ledges in reach.
-spec fn is_a_persons_move(ledges: [Ledge]) -> Bool {
-  ledges.size > 1 and any ledge in ledges { ledge.gardener is not :computer(_) }
-}
-
-// Says whether the day has played on from turn `first` to its end or a person's next move, and
-// has made no move for anyone on the way.
-spec fn Day.has_played_on(self, first: Int) -> Bool {
-  (@is_over() or is_a_persons_move(@dawn.ledges[@turns.size..]))
-    and @poll == Poll {}
-    and every at, turn in @turns {
-      if at >= first { not is_a_persons_move(turn.cliff.ledges) }
-    }
-}
-
-// Says whether nobody has made a move yet.
-pub spec fn Day.is_unplayed(self) -> Bool { @turns.is_empty() and @poll == Poll {} }
-
-// Says whether this is the day `before`, in which at most the turn that it was at has been played.
-spec fn Day.follows(self, before: Day) -> Bool {
-  @dawn == before.dawn
-    and @opening == before.opening
-    and @turns.size >= before.turns.size
-    and @turns[..before.turns.size] == before.turns
-    and if @turns.size == before.turns.size {
-      not @is_over() and @voter() is not none
-    } else {
-      @has_played_on(before.turns.size + 1)
-    }
-}
-
-// The shares of turn `at`, whether or not all have voted on them.
-pub spec fn Day.shares_in(self, at: Int) -> List<Measures>? {
-  if 0 <= at < @turns.size { return @turns[at].shares }
-  if at == @turns.size and not @is_over() { @offer() } else { none }
-}
-
-// The vote in turn `at` of the person who stands `seat` ledges below its proposer, if it's cast.
-pub spec fn Day.vote_in(self, at: Int, seat: Int) -> Bool? {
-  if at < 0 or at > @turns.size or seat < 1 or at + seat >= @dawn.ledges.size { return none }
-  gardener = @dawn.ledges[at + seat].gardener
-  if gardener is :computer(_) { return none }
-  if at < @turns.size { @turns[at].ayes[seat] } else { @poll.vote_of(gardener) }
-}
-
-// Says whether this is the day `before`, after its proposer has spoken and nobody else.
-pub spec fn Day.is_a_proposal_after(self, before: Day) -> Bool {
-  @follows(before)
-    and @shares_in(before.turns.size) is not none
-    and every seat in 1..@dawn.ledges.size {
-      @vote_in(before.turns.size, seat) == before.vote_in(before.turns.size, seat)
-    }
-}
-
-// Says whether this is the day `before`, after the person who was asked has cast this vote on its
-// offer. Earlier votes stand, and nobody else has voted.
-pub spec fn Day.is_a_vote_after(self, before: Day, accept: Bool) -> Bool {
-  not before.is_over()
-    and before.voter() is some(voter)
-    and @follows(before)
-    and @shares_in(before.turns.size) == before.offer()
-    and every seat in 1..@dawn.ledges.size - before.turns.size {
-      if @dawn.ledges[before.turns.size + seat].gardener == voter {
-        @vote_in(before.turns.size, seat) == accept
-      } else {
-        @vote_in(before.turns.size, seat) == before.vote_in(before.turns.size, seat)
-      }
-    }
-}
-
-// Says whether this is the day `before`, after exactly one move by a person.
-pub spec fn Day.is_a_move_after(self, before: Day) -> Bool {
-  not before.is_over()
-    and if before.offer() is none {
-      @is_a_proposal_after(before)
-    } else {
-      @is_a_vote_after(before, true) or @is_a_vote_after(before, false)
-    }
-}
-
-// Says whether a person has made a move on the water's ledge.
-pub spec fn Day.has_an_open_move(self) -> Bool { @poll != Poll {} }
-
-// Says whether this is the day `before`, without the last move on the water's ledge.
-pub spec fn Day.is_a_move_back_from(self, before: Day) -> Bool {
-  votes = before.poll.votes
-  before.has_an_open_move()
-    and @dawn == before.dawn
-    and @opening == before.opening
-    and @turns == before.turns
-    and if votes.is_empty() {
-      @poll == Poll {}
-    } else {
-      @poll.proposed == before.poll.proposed and @poll.votes == votes[..votes.size - 1]
-    }
-}
-
 pub fn Day.new(dawn: Cliff, opening: [Measures]) -> Day {
   require dawn.is_divided_by(opening)
   claim result.dawn == dawn and result.opening == opening and result.has_played_on(0)
@@ -158,57 +62,6 @@ pub fn Day.new(dawn: Cliff, opening: [Measures]) -> Day {
   var day = Day { dawn, opening, turns: [] }
   day.play_on()
   day
-}
-
-pub fn Day.is_over(self) -> Bool {
-  claim result == any turn in @turns { turn.is_passed() }
-
-  // So no day has more proposals than ledges.
-  claim result or @turns.size < @dawn.ledges.size
-
-  @turns.last() is some(turn) and turn.is_passed()
-}
-
-// Returns what's still in reach.
-pub fn Day.cliff(self) -> Cliff {
-  require not @is_over()
-  claim result.ledges == @dawn.ledges[@turns.size..]
-
-  Cliff { ledges: copy @dawn.ledges[@turns.size..] }
-}
-
-// Returns the proposal that people have to vote on, or none if a person has yet to make it.
-pub fn Day.offer(self) -> List<Measures>? {
-  require not @is_over()
-  claim (result is none) == (@cliff().proposer().is_person() and @poll.proposed is none)
-  claim if result is some(shares) { @cliff().is_divided_by(shares) }
-
-  if @cliff().proposer().is_person() { return @poll.proposed }
-  if @turns.is_empty() { @opening } else { reasoning.best_shares(@cliff()) }
-}
-
-spec fn Day.owes_a_vote(self, seat: Int) -> Bool {
-  0 < seat < @dawn.ledges.size - @turns.size
-    and @dawn.ledges[@turns.size + seat].gardener is not :computer(_)
-    and @vote_in(@turns.size, seat) is none
-}
-
-// Returns the highest person below the proposer who has yet to vote on its shares.
-pub fn Day.voter(self) -> Gardener? {
-  require not @is_over()
-  claim (result is none) == every seat in 1..@cliff().ledges.size { not @owes_a_vote(seat) }
-  claim every seat in 1..@cliff().ledges.size {
-    (result == @cliff().ledges[seat].gardener)
-      == (@owes_a_vote(seat) and every above in 1..seat { not @owes_a_vote(above) })
-  }
-
-  for ledge in @dawn.ledges[@turns.size + 1..] {
-    if ledge.gardener.is_person() and @poll.vote_of(ledge.gardener) is none {
-      return ledge.gardener
-    }
-  }
-
-  none
 }
 
 pub fn Day.propose(edit self, shares: [Measures]) {
@@ -230,25 +83,6 @@ pub fn Day.vote(edit self, accept: Bool) {
   voter = @voter() else panic("an offer only waits for a person's vote")
   @poll.votes.push(Vote { voter, accept })
   if @voter() is none { @count_votes() }
-}
-
-// Takes back the last move on the water's ledge, or returns none if no person has made one there.
-// Moves on higher ledges stand: their votes have been shown, so nobody could be asked again fairly.
-pub fn Day.take_back(edit self) -> Move? {
-  require not @is_over()
-  claim (result is none) == not (old self).has_an_open_move()
-  claim if result is none { identical(self, old self) } else { @is_a_move_back_from(old self) }
-
-  // Nobody gets to vote again on a proposal whose votes have been shown.
-  claim @turns == old @turns
-
-  // Only a person's proposal is withdrawn.
-  claim if @cliff().proposer() is :computer(_) { @offer() == (old self).offer() }
-
-  if @poll.votes.pop() is some(vote) { return :vote(vote.voter) }
-  if @poll.proposed is none { return none }
-  @poll.proposed = none
-  :proposal(@cliff().proposer())
 }
 
 fn Day.count_votes(edit self) {
@@ -283,6 +117,70 @@ fn Day.play_on(edit self) {
     shares = @offer() else [@cliff().water()]
     @turns.push(Turn(@cliff(), shares, []))
   }
+}
+
+// Takes back the last move on the water's ledge, or returns none if no person has made one there.
+// Moves on higher ledges stand: their votes have been shown, so nobody could be asked again fairly.
+pub fn Day.take_back(edit self) -> Move? {
+  require not @is_over()
+  claim (result is none) == not (old self).has_an_open_move()
+  claim if result is none { identical(self, old self) } else { @is_a_move_back_from(old self) }
+
+  // Nobody gets to vote again on a proposal whose votes have been shown.
+  claim @turns == old @turns
+
+  // Only a person's proposal is withdrawn.
+  claim if @cliff().proposer() is :computer(_) { @offer() == (old self).offer() }
+
+  if @poll.votes.pop() is some(vote) { return :vote(vote.voter) }
+  if @poll.proposed is none { return none }
+  @poll.proposed = none
+  :proposal(@cliff().proposer())
+}
+
+pub fn Day.is_over(self) -> Bool {
+  claim result == any turn in @turns { turn.is_passed() }
+
+  // So no day has more proposals than ledges.
+  claim result or @turns.size < @dawn.ledges.size
+
+  @turns.last() is some(turn) and turn.is_passed()
+}
+
+// Returns what's still in reach.
+pub fn Day.cliff(self) -> Cliff {
+  require not @is_over()
+  claim result.ledges == @dawn.ledges[@turns.size..]
+
+  Cliff { ledges: copy @dawn.ledges[@turns.size..] }
+}
+
+// Returns the proposal that people have to vote on, or none if a person has yet to make it.
+pub fn Day.offer(self) -> List<Measures>? {
+  require not @is_over()
+  claim (result is none) == (@cliff().proposer().is_person() and @poll.proposed is none)
+  claim if result is some(shares) { @cliff().is_divided_by(shares) }
+
+  if @cliff().proposer().is_person() { return @poll.proposed }
+  if @turns.is_empty() { @opening } else { reasoning.best_shares(@cliff()) }
+}
+
+// Returns the highest person below the proposer who has yet to vote on its shares.
+pub fn Day.voter(self) -> Gardener? {
+  require not @is_over()
+  claim (result is none) == every seat in 1..@cliff().ledges.size { not @owes_a_vote(seat) }
+  claim every seat in 1..@cliff().ledges.size {
+    (result == @cliff().ledges[seat].gardener)
+      == (@owes_a_vote(seat) and every above in 1..seat { not @owes_a_vote(above) })
+  }
+
+  for ledge in @dawn.ledges[@turns.size + 1..] {
+    if ledge.gardener.is_person() and @poll.vote_of(ledge.gardener) is none {
+      return ledge.gardener
+    }
+  }
+
+  none
 }
 
 // Returns a gardener's share of the water, which is nothing if they were left above it.
