@@ -8,12 +8,13 @@ import ./turn { Turn }
 
 // A day only ever waits for a person, since computers play on by themselves.
 pub type Day {
-  pub readonly dawn: Cliff,              // the whole cliff
-  pub readonly opening: List<Measures>,  // what a computer on the top ledge proposes
+  pub readonly dawn: Cliff,               // the whole cliff
+  pub readonly opening: List<Measures>?,  // what a computer on top proposes, or none if a person is
   pub readonly turns: List<Turn>,
   poll: Poll = Poll {},
 }
-  claim @dawn.is_divided_by(@opening)
+  claim (@opening is none) == @dawn.proposer().is_person()
+  claim if @opening is some(shares) { @dawn.is_divided_by(shares) }
   claim @turns.size <= @dawn.ledges.size
   // Each turn is one ledge lower than the one before, and has lost just the gardeners above it.
   claim every at, turn in @turns { turn.cliff.ledges == @dawn.ledges[at..] }
@@ -24,7 +25,11 @@ pub type Day {
   // A computer proposes the opening on the top ledge, and its best shares on every other.
   claim every at, turn in @turns {
     if turn.cliff.proposer() is :computer(_) {
-      turn.shares == if at == 0 { @opening } else { reasoning.best_shares(turn.cliff) }
+      if at == 0 {
+        turn.shares == @opening
+      } else {
+        turn.shares == reasoning.best_shares(turn.cliff)
+      }
     }
   }
   // Shares that wait for votes are from a person at the water, and divide all of it.
@@ -55,9 +60,20 @@ fn Poll.vote_of(self, gardener: Gardener) -> Bool? {
 // Who made a move, and of which kind. It leaves out how they voted, which is still private.
 pub type Move = proposal(Gardener) | vote(Gardener)
 
-pub fn Day.new(dawn: Cliff, opening: [Measures]) -> Day {
-  require dawn.is_divided_by(opening)
-  claim result.dawn == dawn and result.opening == opening and result.has_played_on(0)
+// A computer on the top ledge opens with `guess` if there is one, and else with its best shares.
+pub fn Day.new(dawn: Cliff, guess: [Measures]? = none) -> Day {
+  require if guess is some(shares) {
+    not dawn.proposer().is_person() and dawn.is_divided_by(shares)
+  }
+
+  claim result.dawn == dawn and result.has_played_on(0)
+  claim if guess is none { result.has_no_guess() } else { result.opening == guess }
+
+  opening: List<Measures>? = match guess {
+    some(shares) => copy shares
+    none if dawn.proposer().is_person() => none
+    none => reasoning.best_shares(dawn)
+  }
 
   var day = Day { dawn, opening, turns: [] }
   day.play_on()
@@ -199,10 +215,10 @@ pub fn Day.best_winnings(self) -> Measures {
   claim never panics except ["deep recursion"]
 
   seat = @dawn.seat_of(:you) else return 0
-  if seat == 0 { return reasoning.best_shares(@dawn)[0] }
+  opening = @opening else return reasoning.best_shares(@dawn)[seat]
 
   waiting = reasoning.expectations(@dawn)[seat]
-  if_accepted = if Turn(@dawn, @opening, [:you]).is_passed() { @opening[seat] } else { waiting }
-  if_refused = if Turn(@dawn, @opening, []).is_passed() { @opening[seat] } else { waiting }
+  if_accepted = if Turn(@dawn, opening, [:you]).is_passed() { opening[seat] } else { waiting }
+  if_refused = if Turn(@dawn, opening, []).is_passed() { opening[seat] } else { waiting }
   max(if_accepted, if_refused)
 }

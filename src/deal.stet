@@ -91,7 +91,7 @@ fn draw_cliff(edit rng: random.Rng, weekday: Weekday) -> Cliff {
 fn day_to_propose(cliff: Cliff) -> Day? {
   best = reasoning.best_shares(cliff)
   if 5 * (cliff.water() - best[0]) < cliff.water() { return none }
-  Day(cliff, best)
+  Day(cliff)
 }
 
 // The opener guesses at the person's price, and so offers `margin` more than waiting is worth.
@@ -120,7 +120,7 @@ fn day_to_vote(cliff: Cliff, margin: Int) -> Day? {
 
   prove opening[seat] == reasoning.expectations(cliff)[seat] + margin
   proof a_yes_passes(cliff, guessed[1..], opening)
-  day = Day(cliff, opening)
+  day = Day(cliff, guess: opening)
   prove day.turns.is_empty()
   prove day.offer() == opening
   day

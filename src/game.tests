@@ -1,12 +1,9 @@
 // How the game takes one line. Tests of whole games are in play/, by subject.
 import ./cliff { week_gardeners }
-import ./plain
 import ./play/games { reply_to }
 
 // Returns a week whose Monday is on this cliff.
-pub fn game_on(cliff: Cliff) -> Game {
-  Game { series: :week(Week(0, :monday)), day: Day(cliff, plain.best(cliff.ledges)) }
-}
+pub fn game_on(cliff: Cliff) -> Game { Game { series: :week(Week(0, :monday)), day: Day(cliff) } }
 
 // With seed 7, Monday has you, Dill and Elder, and Tuesday has Clover, you and Dill.
 

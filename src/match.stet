@@ -29,8 +29,7 @@ pub fn Match.next_round(self) -> Day {
   claim is_round(result, @cliff, @rounds.size)
   claim result.is_unplayed()
 
-  dawn = climbed(@cliff, @rounds.size)
-  Day(dawn, reasoning.best_shares(dawn))
+  Day(climbed(@cliff, @rounds.size))
 }
 
 fn climbed(first: Cliff, climbs: Size) -> Cliff {
@@ -104,7 +103,7 @@ pub spec fn Match.keeps_rounds_of(self, before: Match, added: Size) -> Bool {
 
 // Says whether the day is played after this many climbs, with no guess on the top ledge.
 pub spec fn is_round(day: Day, first: Cliff, climbs: Int) -> Bool {
-  is_climbed(day.dawn, first, climbs) and day.opening == reasoning.best_shares(day.dawn)
+  is_climbed(day.dawn, first, climbs) and day.has_no_guess()
 }
 
 // Says whether everyone has climbed this many ledges, going from the top to the bottom, and left

@@ -20,7 +20,10 @@ pub proof fn best_play_ties(the_match: Match, start: Size) {
   require every round in the_match.rounds { day.is_best_play(round.turns[0]) }
   claim the_match.total(the_match.cliff.ledges[start].gardener) == the_match.cliff.water()
 
-  best_play_adds_up(the_match, start, reasoning.best_shares(the_match.cliff), the_match.rounds.size)
+  first = the_match.rounds[0]
+  best_play_passes_at_once(first)
+  prove first.dawn == the_match.cliff
+  best_play_adds_up(the_match, start, first.turns[0].shares, the_match.rounds.size)
 }
 
 // Round by round, a gardener collects the best shares of its own ledge and those above, and then
@@ -47,9 +50,9 @@ proof fn best_play_adds_up(the_match: Match, start: Size, best: [Measures], coun
 }
 
 proof fn best_play_passes_at_once(round: Day) {
-  require round.is_over(), round.opening == reasoning.best_shares(round.dawn)
+  require round.is_over(), round.has_no_guess()
   require day.is_best_play(round.turns[0])
-  claim round.turns.size == 1 and round.turns[0].shares == round.opening
+  claim round.turns.size == 1 and round.turns[0].shares == reasoning.best_shares(round.dawn)
 
   turn.best_shares_pass(round.turns[0], reasoning.expectations(round.dawn))
 }

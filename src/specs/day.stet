@@ -16,6 +16,11 @@ spec fn Day.has_played_on(self, first: Int) -> Bool {
     }
 }
 
+// Says whether a computer on the top ledge opens with its best shares.
+pub spec fn Day.has_no_guess(self) -> Bool {
+  if @opening is some(shares) { shares == reasoning.best_shares(@dawn) }
+}
+
 // Says whether nobody has made a move yet.
 pub spec fn Day.is_unplayed(self) -> Bool { @turns.is_empty() and @poll == Poll {} }
 
