@@ -9,7 +9,10 @@ pub type Turn {
   pub readonly shares: List<Measures>,
   pub readonly ayes: List<Bool>,
 }
-  claim @shares.size == @cliff.ledges.size and @ayes.size == @cliff.ledges.size
+  // As a `where`, this takes the guard out of `tally`, and so lets a build drop each proved
+  // `require` that would count the votes again.
+  where ayes.size == cliff.ledges.size
+  claim @shares.size == @cliff.ledges.size
   claim @shares.sum() == @cliff.ledges[0].water
   claim @ayes[0]
   // A computer gardener accepts more than it expects from waiting, and refuses anything else.
