@@ -81,8 +81,8 @@ pub fn Day.new(dawn: Cliff, guess: [Measures]? = none) -> Day {
 }
 
 pub fn Day.propose(edit self, shares: [Measures]) {
-  require not @is_over(), @offer() is none
-  proved require @cliff().is_divided_by(shares)
+  require not @is_over()
+  proved require @awaits_shares(), @cliff().is_divided_by(shares)
   claim @is_a_proposal_after(old self) and @shares_in((old @turns).size) == shares
   claim if @turns.size == (old @turns).size { (old self).is_a_move_back_from(self) }
 
@@ -92,7 +92,8 @@ pub fn Day.propose(edit self, shares: [Measures]) {
 
 // Casts the vote of the person who's being asked.
 pub fn Day.vote(edit self, accept: Bool) {
-  require not @is_over(), @offer() is not none
+  require not @is_over()
+  proved require not @awaits_shares()
   claim @is_a_vote_after(old self, accept)
   claim if @turns.size == (old @turns).size { (old self).is_a_move_back_from(self) }
 
@@ -169,6 +170,14 @@ pub fn Day.cliff(self) -> Cliff {
   claim result.ledges == @dawn.ledges[@turns.size..]
 
   Cliff { ledges: copy @dawn.ledges[@turns.size..] }
+}
+
+// Says whether a person has yet to propose. If not, the day awaits a vote.
+pub fn Day.awaits_shares(self) -> Bool {
+  require not @is_over()
+  claim result == (@offer() is none)
+
+  @dawn.ledges[@turns.size].gardener.is_person() and @poll.proposed is none
 }
 
 // Returns the proposal that people have to vote on, or none if a person has yet to make it.

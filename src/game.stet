@@ -1,7 +1,8 @@
 // A week or a match at the waterfall, as a conversation: a line comes in, and lines go out.
 part proofs/game
 
-import ./cliff { Cliff, Measures }
+import ./cliff { Cliff }
+import ./command { command_for }
 import ./day { Day }
 import ./deal { Weekday }
 import ./match { Match }
@@ -9,7 +10,7 @@ import ./screens
 import ./series { Series }
 import ./shares { read_shares }
 import ./week { Week }
-import ./wording { addressed, measures, whose }
+import ./wording { addressed, measures, whose_title }
 
 pub type Game {
   pub readonly series: Series,
@@ -58,7 +59,7 @@ pub fn Game.prompt(self) -> Text {
     return "> Press Enter for the next {@series.word_for_day()}, or type quit."
   }
 
-  if @day.offer() is not none {
+  if not @day.awaits_shares() {
     voter = @day.voter() else panic("an offer only waits for a person's vote")
     return "> {addressed(voter, "Do")} you accept? Type yes or no."
   }
@@ -107,7 +108,7 @@ pub fn Game.hear(edit self, line: [u8]) -> List<Text> {
 
   // A yes is counted for the offer and a no against it, as the vote of the person who was asked and
   // of nobody else. No other line casts a vote.
-  claim if not (old @day).is_over() and (old @day).offer() is not none {
+  claim if not (old @day).is_over() and not (old @day).awaits_shares() {
     match request_in(line) {
       some("yes" | "y" | "accept") => succeeds and @day.is_a_vote_after(old @day, true)
       some("no" | "n" | "reject") => succeeds and @day.is_a_vote_after(old @day, false)
@@ -116,7 +117,7 @@ pub fn Game.hear(edit self, line: [u8]) -> List<Text> {
   }
 
   // A vote gets no reply until it's the last.
-  claim if not (old @day).is_over() and (old @day).offer() is not none and succeeds {
+  claim if not (old @day).is_over() and not (old @day).awaits_shares() and succeeds {
     identical(@day, old @day)
       or (old self).takes_as_undo(line)
       or @day.turns.size > (old @day).turns.size
@@ -124,14 +125,17 @@ pub fn Game.hear(edit self, line: [u8]) -> List<Text> {
   }
 
   request = request_in(line) else fail Refusal { advice: "That line isn't text that I can read." }
-  if @series.is_left_by(request) {
-    @has_quit = true
-    return []
-  }
-
-  match request {
-    "rules" | "help" | "?" => @series.rules().lines().map(rule => "{rule}")
-    else => if @day.is_over() { @rest(request) } else { @play(request) }
+  match command_for(request, @series) {
+    :quit => @quit()
+    :rules => @series.rules().lines().map(rule => "{rule}")
+    :next if @day.is_over() => @start_next_day()
+    _ if @day.is_over() => fail Refusal { advice: "Today's water has been shared." }
+    :cliff => screens.scene(@day)
+    :hint => @hint()
+    :undo => @undo()
+    _ if @day.awaits_shares() => @propose(request)
+    :vote(accept) => @vote(accept)
+    :next | :other => fail Refusal { advice: "That isn't a vote. If you're stuck, type rules." }
   }
 }
 
@@ -152,39 +156,50 @@ spec fn Game.has_an_open_move_after(self, before: Game) -> Bool {
 // Returns none if the line isn't text.
 fn request_in(line: [u8]) -> Text? { (try line.utf8()).trim().lower_ascii() }
 
-fn Game.rest(edit self, request: Str) -> List<Text> {
-  if request is not "" | "next" { fail Refusal { advice: "Today's water has been shared." } }
+fn Game.quit(edit self) -> List<Text> {
+  @has_quit = true
+  []
+}
+
+fn Game.start_next_day(edit self) -> List<Text> {
   @day = @series.start_next()
   @hints = 0
   @morning()
 }
 
-fn Game.play(edit self, request: Str) -> List<Text> {
+fn Game.morning(self) -> List<Text> { ["", @series.heading()] + screens.scene(@day) }
+
+fn Game.propose(edit self, request: Str) -> List<Text> {
   require not @day.is_over()
+  proved require @day.awaits_shares()
 
-  if request == "cliff" { return @scene() }
-  if request == "hint" { return @hint() }
-  if request == "undo" and @series.allows_undo() { return @undo() }
+  cliff = @day.cliff()
+  shares = read_shares(request, cliff, @series.gardeners()) catch mistake {
+    fail Refusal { advice: mistake.advice(cliff) }
+  }
+
   seen = @day.turns.size
+  @day.propose(shares)
+  ["", screens.proposal(cliff, shares)] + follow_up(edit @series, @day, @hints, seen)
+}
 
-  // An offer is shown before anyone is asked to vote on it, and the votes once all are cast.
-  var lines = List<Text>()
-  if @day.offer() is none {
-    shares = @read_proposal(request)
-    lines = ["", screens.proposal(@day.cliff(), shares)]
-    @day.propose(shares)
-  } else {
-    @day.vote(read_vote(request))
-  }
+fn Game.vote(edit self, accept: Bool) -> List<Text> {
+  require not @day.is_over()
+  proved require not @day.awaits_shares()
 
-  if @day.turns.size == seen { return lines }
-  for at in seen..@day.turns.size {
-    turn = @day.turns[at]
-    if at > seen { lines += ["", screens.proposal(turn.cliff, turn.shares)] }
-    lines += screens.outcome(turn)
-  }
+  seen = @day.turns.size
+  @day.vote(accept)
+  follow_up(edit @series, @day, @hints, seen)
+}
 
-  lines + if @day.is_over() { @series.record(@day, @hints) } else { [""] + @scene() }
+// Tells of the turns after the first `seen`, and records the day if they ended it. There are none
+// until everyone has voted. This can't be a method, since a Game's finished day is always recorded.
+fn follow_up(edit series: Series, day: Day, hints: Size, seen: Size) -> List<Text> {
+  proved require series.awaits(day)
+
+  if day.turns.size == seen { return [] }
+  outcomes = screens.outcomes(day.turns[seen..])
+  outcomes + if day.is_over() { series.record(day, hints) } else { [""] + screens.scene(day) }
 }
 
 // Shows one more step each time, but leaves the step for the water's own ledge to the person.
@@ -194,7 +209,7 @@ fn Game.hint(edit self) -> List<Text> {
   if @hints < ledges_below { @hints += 1 }
   nudge = if @hints < ledges_below {
     "Carry on from there, or type hint for the next step."
-  } else if @day.offer() is none {
+  } else if @day.awaits_shares() {
     "The bottom row is what each expects from waiting. A vote costs 1 more."
   } else {
     "The bottom row is what each can expect if the water falls."
@@ -208,32 +223,7 @@ fn Game.undo(edit self) -> List<Text> {
 
   move = @day.take_back() else fail Refusal { advice: "There's nothing to take back." }
   match move {
-    :proposal(proposer) => ["{whose(proposer)} proposal is taken back."]
-    :vote(voter) => ["{whose(voter)} vote is taken back."]
+    :proposal(proposer) => ["{whose_title(proposer)} proposal is taken back."]
+    :vote(voter) => ["{whose_title(voter)} vote is taken back."]
   }
-}
-
-fn read_vote(request: Str) -> Bool {
-  match request {
-    "yes" | "y" | "accept" => true
-    "no" | "n" | "reject" => false
-    else => fail Refusal { advice: "That isn't a vote. If you're stuck, type rules." }
-  }
-}
-
-fn Game.read_proposal(self, request: Str) -> List<Measures> {
-  cliff = @day.cliff()
-  read_shares(request, cliff, @series.gardeners()) catch mistake {
-    fail Refusal { advice: mistake.advice(cliff) }
-  }
-}
-
-fn Game.morning(self) -> List<Text> { ["", @series.heading()] + @scene() }
-
-// Shows what a person has to decide on.
-fn Game.scene(self) -> List<Text> {
-  cliff = @day.cliff()
-  var lines = screens.picture(@day.dawn, @day.turns.size) + ["", screens.majority(cliff)]
-  if @day.offer() is some(offer) { lines.push(screens.proposal(cliff, offer)) }
-  lines
 }

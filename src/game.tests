@@ -1,5 +1,5 @@
 // How the game takes one line. Tests of whole games are in play/, by subject.
-import ./cliff { week_gardeners }
+import ./cliff { Measures, week_gardeners }
 import ./play/games { reply_to }
 
 // Returns a week whose Monday is on this cliff.

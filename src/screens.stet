@@ -1,5 +1,6 @@
 // What people see while a day is played. Each function returns whole lines.
 import ./cliff { Cliff, Measures }
+import ./day { Day }
 import ./reasoning
 import ./turn { Turn }
 import ./wording { columns, does, listed, measures, votes, whom, whose }
@@ -72,10 +73,18 @@ pub const match_rules = """
     quit             stop playing, with no winner
   """
 
+// Shows what a person has to decide on.
+pub fn scene(day: Day) -> List<Text> {
+  cliff = day.cliff()
+  var lines = picture(day.dawn, day.turns.size) + ["", majority(cliff)]
+  if day.offer() is some(offer) { lines.push(proposal(cliff, offer)) }
+  lines
+}
+
 const measures_per_ripple = 3
 
 // Draws the whole cliff, with the water `falls` ledges below the top.
-pub fn picture(dawn: Cliff, falls: Size) -> List<Text> {
+fn picture(dawn: Cliff, falls: Size) -> List<Text> {
   require falls < dawn.ledges.size
 
   var rows: List<List<Text>> = [["", "votes", "water"]], art: List<Text> = [""]
@@ -114,7 +123,7 @@ pub fn forecast(cliff: Cliff, steps: Size) -> List<Text> {
   ["Working backward, each proposer's best shares are:"] + columns(rows)
 }
 
-pub fn majority(cliff: Cliff) -> Text {
+fn majority(cliff: Cliff) -> Text {
   "It takes {cliff.majority()} of the {votes(cliff.total_votes())} in reach to pass."
 }
 
@@ -126,8 +135,19 @@ pub fn proposal(cliff: Cliff, shares: [Measures]) -> Text {
   "{does(cliff.proposer(), "propose")}: {parts.join(", ")}."
 }
 
+// Tells of these turns in order. The first one's proposal has been shown already.
+pub fn outcomes(turns: [Turn]) -> List<Text> {
+  var lines = List<Text>()
+  for at, turn in turns {
+    if at > 0 { lines += ["", proposal(turn.cliff, turn.shares)] }
+    lines += outcome(turn)
+  }
+
+  lines
+}
+
 // Tells how everyone voted, and what became of the water.
-pub fn outcome(turn: Turn) -> List<Text> {
+fn outcome(turn: Turn) -> List<Text> {
   if turn.cliff.is_last_ledge() { return [] }
   count = "{votes(turn.tally(true))} to {turn.tally(false)}"
   sides: List<Text> = ["  For:     {side(turn, true)}", "  Against: {side(turn, false)}"]

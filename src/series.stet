@@ -1,6 +1,6 @@
 // A week or a match, for the game to play without asking which. A round is played like a day.
-// They also differ in who plays: `you` in a week, and people with names in a match. cliff.stet and
-// wording.stet deal with that.
+// They also differ in a few words (command.stet), and in who plays: `you` in a week, and people
+// with names in a match (cliff.stet and wording.stet).
 import ./cliff { Gardener, week_gardeners }
 import ./day { Day }
 import ./harvest { ledger }
@@ -33,10 +33,7 @@ pub fn Series.start_next(edit self) -> Day {
 // Records a finished day, and returns what's said of it at once.
 pub fn Series.record(edit self, day: Day, hints: Size) -> List<Text> {
   require day.is_over()
-  proved require if self is :match(the_match) {
-    is_round(day, the_match.cliff, the_match.rounds.size)
-  }
-
+  proved require @awaits(day)
   claim @is_at(day)
 
   match edit self {
@@ -69,13 +66,6 @@ pub fn Series.rules(self) -> Str {
   if self is :week(_) { screens.rules } else { screens.match_rules }
 }
 
-// A week can be dealt again from its seed, but a match is gone for good, so it takes the one word.
-pub fn Series.is_left_by(self, request: Str) -> Bool {
-  request == "quit" or (self is :week(_) and request is "q" | "exit")
-}
-
-pub fn Series.allows_undo(self) -> Bool { self is :match(_) }
-
 pub fn Series.word_for_day(self) -> Str {
   if self is :week(_) { "day" } else { "round" }
 }
@@ -95,6 +85,11 @@ pub fn Series.farewell(self) -> List<Text> {
       ledger(week.harvests) + ["To play these cliffs again, start with --seed {week.seed}."]
     :match(the_match) => closing(the_match)
   }
+}
+
+// Says whether this day is one that could be recorded next.
+pub spec fn Series.awaits(self, day: Day) -> Bool {
+  if self is :match(the_match) { is_round(day, the_match.cliff, the_match.rounds.size) }
 }
 
 // Says whether this day is the one that's being played, or else the last to be recorded.
