@@ -1,5 +1,5 @@
 // A week or a match at the waterfall, as a conversation: a line comes in, and lines go out.
-part proofs/game
+part specs/game, proofs/game
 
 import ./cliff { Cliff }
 import ./command { command_for }
@@ -74,54 +74,18 @@ pub fn Game.prompt(self) -> Text {
 pub fn Game.hear(edit self, line: [u8]) -> List<Text> {
   require not @is_over()
   claim if fails { identical(self, old self) }
-
-  // A match ends with its last round or on `quit`, and in no other way.
-  claim if @series is :match(the_match) {
-    @is_over() == (the_match.is_finished() or request_in(line) is some("quit"))
-  }
-
-  // In a round, `undo` takes back one move if there's one whose votes are yet to be shown. Any
-  // other line makes one move at most, and a new day starts with none made.
-  claim if (old self).takes_as_undo(line) {
-    if (old @day).has_an_open_move() {
-      succeeds and @day.is_a_move_back_from(old @day)
-    } else {
-      fails
-    }
-  } else {
-    identical(@day, old @day)
-      or if (old @day).is_over() { @day.is_unplayed() } else { @day.is_a_move_after(old @day) }
-  }
-
-  // Taking a move back leaves the hints and the finished rounds alone.
-  claim if (old self).takes_as_undo(line) { @differs_only_in_day(old self) }
-
-  // So does a move whose votes are yet to be shown, and it adds just what `undo` takes away.
-  claim if not (old self).takes_as_undo(line) and @has_an_open_move_after(old self) {
-    @differs_only_in_day(old self) and (old @day).is_a_move_back_from(@day)
-  }
-
-  // Looking and hints cost no water.
-  claim if not (old @day).is_over() and request_in(line) is some("cliff" | "hint" | "rules") {
-    succeeds and identical(@day, old @day)
-  }
-
-  // A yes is counted for the offer and a no against it, as the vote of the person who was asked and
-  // of nobody else. No other line casts a vote.
-  claim if not (old @day).is_over() and not (old @day).awaits_shares() {
-    match request_in(line) {
-      some("yes" | "y" | "accept") => succeeds and @day.is_a_vote_after(old @day, true)
-      some("no" | "n" | "reject") => succeeds and @day.is_a_vote_after(old @day, false)
-      else => identical(@day, old @day) or (old self).takes_as_undo(line)
-    }
-  }
-
-  // A vote gets no reply until it's the last.
-  claim if not (old @day).is_over() and not (old @day).awaits_shares() and succeeds {
-    identical(@day, old @day)
-      or (old self).takes_as_undo(line)
-      or @day.turns.size > (old @day).turns.size
-      or result.is_empty()
+  claim @is_only_left_by_quit(line)
+  claim match (old self).meaning_of(line) {
+    // A move is taken back if there's one whose votes are yet to be shown.
+    :undo => succeeds == (old @day).has_an_open_move() and (fails or @is_a_move_back_from(old self))
+    // Looking and hints cost no water.
+    :look => succeeds and identical(@day, old @day)
+    // A vote counts for the person who was asked, and gets no reply until it's the last.
+    :vote(accept) => succeeds
+      and @day.is_a_vote_after(old @day, accept)
+      and (@day.turns.size > (old @day).turns.size or result.is_empty())
+      and @could_go_back_to(old self)
+    :other => @is_at_most_a_proposal_after(old self) and @could_go_back_to(old self)
   }
 
   request = request_in(line) else fail Refusal { advice: "That line isn't text that I can read." }
@@ -137,20 +101,6 @@ pub fn Game.hear(edit self, line: [u8]) -> List<Text> {
     :vote(accept) => @vote(accept)
     :next | :other => fail Refusal { advice: "That isn't a vote. If you're stuck, type rules." }
   }
-}
-
-// Says whether the line is `undo`, typed in a round of a match.
-spec fn Game.takes_as_undo(self, line: [u8]) -> Bool {
-  @series is :match(_) and not @day.is_over() and request_in(line) is some("undo")
-}
-
-spec fn Game.differs_only_in_day(self, before: Game) -> Bool {
-  identical(@series, before.series) and @hints == before.hints and @has_quit == before.has_quit
-}
-
-// Says whether the day has changed since `before`, with no vote counted.
-spec fn Game.has_an_open_move_after(self, before: Game) -> Bool {
-  not before.day.is_over() and @day != before.day and @day.turns.size == before.day.turns.size
 }
 
 // Returns none if the line isn't text.
@@ -193,7 +143,8 @@ fn Game.vote(edit self, accept: Bool) -> List<Text> {
 }
 
 // Tells of the turns after the first `seen`, and records the day if they ended it. There are none
-// until everyone has voted. This can't be a method, since a Game's finished day is always recorded.
+// until everyone has voted. It takes fields, since a method couldn't be called until the day is
+// recorded.
 fn follow_up(edit series: Series, day: Day, hints: Size, seen: Size) -> List<Text> {
   proved require series.awaits(day)
 

@@ -4,8 +4,8 @@
 import ./cliff { Gardener, week_gardeners }
 import ./day { Day }
 import ./harvest { ledger }
-import ./review { review_day }
 import ./match { Match, is_round }
+import ./review { review_day }
 import ./screens
 import ./standings { closing, standings }
 import ./week { Week }

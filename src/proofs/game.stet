@@ -6,14 +6,14 @@ part of game
 // the move before.
 pub fn undo_restores_the_game(before: Game, line: [u8], undo: [u8]) -> ProofOnly<Bool> {
   require not before.is_over()
-  proved require before.takes_as_undo(undo), not before.takes_as_undo(line)
+  proved require before.meaning_of(undo) is :undo, before.meaning_of(line) is not :undo
   claim result
 
   var game = copy before
   _ = game.hear(line) catch _ { return proof_only(true) }
-  is_open_move = game.day != before.day and game.day.turns.size == before.day.turns.size
-  if not is_open_move { return proof_only(true) }
+  spec is_open_move = game.has_an_open_move_after(before)
+  if game.is_over() { return proof_only(not is_open_move) }
 
-  _ = game.hear(undo) catch _ { return proof_only(false) }
-  proof_only(identical(game, before))
+  _ = game.hear(undo) catch _ { return proof_only(not is_open_move) }
+  proof_only(not is_open_move or identical(game, before))
 }

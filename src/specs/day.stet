@@ -83,16 +83,6 @@ pub spec fn Day.is_a_vote_after(self, before: Day, accept: Bool) -> Bool {
     }
 }
 
-// Says whether this is the day `before`, after exactly one move by a person.
-pub spec fn Day.is_a_move_after(self, before: Day) -> Bool {
-  not before.is_over()
-    and if before.awaits_shares() {
-      @is_a_proposal_after(before)
-    } else {
-      @is_a_vote_after(before, true) or @is_a_vote_after(before, false)
-    }
-}
-
 // Says whether a person has made a move on the water's ledge.
 pub spec fn Day.has_an_open_move(self) -> Bool { @poll != Poll {} }
 
