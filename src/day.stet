@@ -131,6 +131,7 @@ fn Day.play_on(edit self) {
   while not @is_over() and not @cliff().needs_a_person() {
     decreases @dawn.ledges.size - @turns.size
 
+    // With no offer, this is a person alone on the last ledge, who takes what's left unasked.
     shares = @offer() else [@cliff().water()]
     @turns.push(Turn(@cliff(), shares, []))
   }

@@ -114,6 +114,8 @@ fn day_to_vote(cliff: Cliff, margin: Int) -> Day? {
   seat = cliff.seat_of(:you) else panic("the person is on every cliff that is drawn")
   var guessed = reasoning.expectations(cliff)
   if guessed[seat] < min_stake { return none }
+
+  // `outbid` pays one more than it's told that a gardener expects, which makes up the margin.
   guessed[seat] += margin - 1
   opening = try reasoning.outbid(cliff, guessed[1..])
   if opening[seat] == 0 or opening[0] == 0 or Turn(cliff, opening, []).is_passed() { return none }

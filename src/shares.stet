@@ -68,7 +68,7 @@ fn words_of(line: Str) -> List<Str> {
 
 fn listed_shares(words: [Str], cliff: Cliff) -> List<Measures> {
   if not words.any(word => word.bytes.any(byte => byte.is_digit())) { fail Mistake.not_shares }
-  shares = words.map(word => measures(word, cliff))
+  shares = words.map(word => read_measures(word, cliff))
   if shares.size != cliff.ledges.size { fail Mistake.wrong_count }
   shares
 }
@@ -84,7 +84,7 @@ fn named_shares(words: [Str], cliff: Cliff, known: [Gardener]) -> List<Measures>
     seat = cliff.seat_of(gardener) else fail Mistake.out_of_reach(gardener)
     if named.has(gardener) { fail Mistake.named_twice(gardener) }
     named.push(gardener)
-    shares[seat] = measures(number, cliff)
+    shares[seat] = read_measures(number, cliff)
   }
 
   if not named.has(cliff.proposer()) {
@@ -107,11 +107,13 @@ fn gardener_named(word: Str, known: [Gardener]) -> Gardener {
   }
 }
 
-fn measures(word: Str, cliff: Cliff) -> Measures {
+fn read_measures(word: Str, cliff: Cliff) -> Measures {
   if not word.bytes.all(byte => byte.is_digit()) { fail Mistake.not_whole }
   number = word.to_int() else fail Mistake.over_the_water
 
-  // A share of one or two digits that's too large is told what the shares add up to instead.
+  // A share that's too large is let through if it can be, since it helps more to hear what the
+  // shares add up to. Measures has room for 100 as well, but only for a match's sake. It once
+  // stopped at 99, and the advice on a share of 100 with less water has been kept from then.
   if number > 99 and number > cliff.water() { fail Mistake.over_the_water }
   Measures(number)
 }
