@@ -32,7 +32,7 @@ None.
 - On the other days, the computer on the top ledge guesses at the person's price, and offers 1 to 3 measures more or less than waiting is worth. Waiting is worth at least 6 measures to them, and their vote decides that proposal.
 - Each gardener is dealt 1 to 6 votes, and nobody starts a day with half of them. The last ledge gets 8 to 20 measures, and each drop evaporates 7 to 14.
 - `q` and `exit` quit too.
-- In shares, any start of `you` means the person too.
+- In shares, any start of a name will do, and so will any start of `you`.
 
 ### In a match
 - In the file, `computer` is in lower case, and a number is just digits. A seventh ledge is a bad line, and so is the later of two lines that clash. Too few ledges, or no person, is no line's fault.

@@ -1,148 +1,135 @@
 # Sharing the Vanishing Waterfall
 
-A coalition game for the terminal. Gardeners on a cliff divide a waterfall that evaporates as it
-drops. The one at the water proposes shares, and a weighted majority accepts them or lets the water
-fall a ledge, which leaves the proposer above with no vote and no share. Computer gardeners reason
-backward from the last ledge to price their votes.
+This is a terminal game about building a majority, and about reasoning backward to what a vote is
+worth. Gardeners on a cliff have to divide a waterfall that evaporates as it drops. The gardener at
+the water proposes shares, which pass if more than half of the votes in reach are for them.
+Otherwise the water falls a ledge and shrinks, and the proposer is left above with no vote and no
+share. A computer gardener accepts only more than it expects from waiting.
 
-You play a week of seven cliffs, growing from three gardeners to six. On some days you buy a
-majority, and on others you judge an offer. After each day a review shows the backward reasoning,
-everyone's price and who could have been won over more cheaply. Or play a match with friends at one
-keyboard, on a cliff of your own.
+## Playing a week
+You play seven days against computers, on cliffs that grow from three gardeners to six. On some days
+you buy a majority, and on others you judge an offer.
 
-## Playing
     stet build
-    tmp/main                          # a fresh week
-    tmp/main --seed 7                 # the same week every time
-    tmp/main --seed 7 --day friday    # start later in that week
+    tmp/main --seed 7
 
-With seed 7, Monday looks like this:
+A seed always deals the same week, and without one you get a fresh week. Add `--day friday` to start
+on a later day. After its welcome, this week begins as follows, where you type `dill 10`.
 
+    === Monday ===
              votes  water
       You        3     39  ##~~~~~~~~~~~~~ <- now
       Dill       4     30  ####..........
       Elder      6     20  ######.......
 
-Elder would take the last 20, so Dill would have to pay Elder 21 and keep just 9. Type `dill 10`,
-and you keep 29.
+    It takes 7 of the 13 votes in reach to pass.
+    > Share out 39 measures, as in "elder 5". You keep the rest.
+    dill 10
+
+    You propose: you 29, Dill 10, Elder 0.
+      For:     you (3) and Dill (4)
+      Against: Elder (6)
+    Passed, by 7 votes to 6.
+
+Elder would take the last 20, so Dill would have to pay Elder 21 and keep just 9. That's why 10 buys
+Dill's vote. After each day, a review shows this reasoning, who could have been won over more
+cheaply, and the day's best, which is the most that you could have won. When you stop, a summary
+adds up the days that you finished.
 
 | Type | To |
 |-|-|
 | `dill 10 elder 2` or `d10 e2` | give those shares, and keep the rest |
-| `29 10 0` | give every share, from yours down |
+| `me 29 dill 10` or `29 10 0` | give your own share too |
 | `keep` | propose to keep it all |
 | `yes`, `no` | vote on someone else's shares |
-| `hint` | see one more step of the backward reasoning |
+| `hint` | see one more step of the backward reasoning, at no cost |
 | `cliff`, `rules`, `quit` | see the cliff or the rules again, or stop |
 
-## A match with friends
+## Playing a match
+Friends play a match at one keyboard, on a cliff that a file describes.
+
     tmp/main --match examples/friends.txt
 
-The file has a line for each ledge, from the top: name, votes, water, and `computer` unless a person
-plays. That one is:
+The file has a line for each ledge, from the top. It gives a name, votes and water, and then
+`computer` unless a person plays.
 
     Ann 3 39
     Dill 4 30 computer
     Bo 6 20
 
-Ann types `dill 10`, Bo types `no`, and it passes by 7 votes to 6. Enter starts the second round,
-with Dill on top and Ann at the bottom.
+In the first round of this one, Ann types `dill 10` and Bo types `no`.
 
-- **The file** has 2 to 6 ledges, and at least one person. A name is 1 to 12 letters, A to Z.
-  Ignoring capitals, names differ, and none is `you` or `me`. Votes and water are from 1 to 100, and
-  each ledge has at least 6 less water than the one above. Any other file, or `--match` with
-  `--seed` or `--day`, exits with 2 and says why.
-- **Rounds.** There's one for each ledge, played like a day. Then everyone climbs one ledge, and the
-  top gardener goes to the bottom. Votes and water stay with the ledges. Computers never guess.
-- **Bargaining.** Each person below the proposer is asked in turn, and the game shows no vote until
-  all are cast. Your terminal still shows what's typed, so look away if votes are to be secret.
-- **Names in shares.** `me` and `you` mean the proposer, and any other word is read as a name, even
-  `my` if Myra plays. A whole name means its owner, and a start of a name has to fit just one
-  gardener, in reach or not. But `i` and `keep` never stand for a longer name: with Ivy in the
-  match, `I 29` is refused, so type `me 29` or `iv 29`. `keep` by itself is always the command.
-- **Slips.** `undo` takes back the last proposal or vote that a person typed, and asks them again.
-  Type it again for the move before that. Once the votes on a proposal have been shown, it and its
-  votes stand, so the last vote is always final. A computer's proposal is never taken back, and a
-  week has no `undo`. A person who plays against computers alone never has a move to take back,
-  since each is counted at once.
-- **Trust.** The game can't tell who's typing. While the others look away, a later voter can `undo`
-  an earlier person's vote and answer in their place. The screen shows whose move was taken back,
-  as in "Bo's vote is taken back."
-- **The end.** Standings follow each round, and the reviews wait until the match ends. The highest
-  total wins. To leave early, type `quit` in full or end the input. The finished rounds are then
-  reviewed, and nobody wins. Ctrl-C loses the reviews, and nothing is saved.
+    > Ann, share out 39 measures, as in "bo 5". You keep the rest.
+    dill 10
+
+    Ann proposes: Ann 29, Dill 10, Bo 0.
+    > Bo, do you accept? Type yes or no.
+    no
+      For:     Ann (3) and Dill (4)
+      Against: Bo (6)
+    Passed, by 7 votes to 6.
+
+There's a round for each ledge, played like a day and followed by the standings. Then everyone
+climbs one ledge and the top gardener goes to the bottom, while the votes and water stay where they
+are. The reviews wait until the match ends. The highest total wins, whether it's a person's or a
+computer's, and equal highest totals tie.
+
+- **Your own file** needs 2 to 6 ledges and at least one person. A name is 1 to 12 letters, A to Z.
+  Ignoring capitals, names have to differ, and none may be `you` or `me`. Votes and water are from 1
+  to 100, and each ledge has at least 6 less water than the one above. Given any other file, or
+  `--seed` or `--day` as well, the game says what's wrong and exits with 2.
+- **In shares,** `me` and `you` mean the proposer, and any other word is read as a name, even `my`
+  if Myra plays. A whole name means its owner, and a start of a name has to fit just one gardener,
+  in reach or not. `i` and `keep` never stand for a longer name, so type `iv 29` to pay Ivy.
+- **Votes aren't fully secret.** The game shows no vote until all are cast, but your terminal shows
+  what's typed, so the others have to look away.
+- **`undo`** takes back the last proposal or vote that a person typed, and asks them again. Type it
+  again for the move before. Once votes have been shown they stand, so the last vote is always
+  final, and a person who plays against computers alone can take nothing back. A week has no `undo`.
+- **Anyone can type `undo`,** so a later voter could answer again in an earlier one's place. The
+  screen says whose move was taken back, but not how they voted.
+- **To leave early,** type `quit` in full or end the input. The finished rounds are reviewed, and
+  nobody wins. Ctrl-C loses the reviews, and nothing is ever saved.
 
 ## What's proved
-These hold on every cliff that the game allows, and for every way to play. What's said of a day
-holds for a round of a match too, apart from the day's best and dealing.
+These hold on every cliff that the game allows, however it's played.
 
-Three things are only tested throughout: that the game doesn't crash or hang, that the screens show
-the right names and figures, and the loop in src/main.stet, which passes each line to the game until
-the game or the input ends.
+- Every proposal that's voted on divides exactly the water that remains, in whole measures, among
+  those in reach. Shares that are read by name pay only the proposer and those whom the line names.
+- A proposal passes just when more than half of the votes in reach are for it. Otherwise the water
+  falls one ledge, and it never falls off the last.
+- On another's proposal, a computer accepts more than it expects from waiting, and nothing else.
+  Except on the top ledge in a week, it proposes the shares that leave it the most of any that pass,
+  if all vote as computers do.
+- Waiting pays each gardener what it expected, if people then move just as computers would.
+  NOTES.md says what happens if they pick another majority that's as cheap.
+- A yes or a no counts for the person who was asked, and gets no reply until all have voted. A line
+  makes one move at most, a refused line changes nothing, and hints cost no water.
+- `undo` puts a round back as it was before a person's last move, if its votes are yet to be shown.
+- No play in a week wins more than the day's best, and the backward reasoning wins just that.
+- If everyone holds out for their price, the deal that the review works out as cheapest passes, and
+  none that passes is cheaper.
+- In a finished match, everyone has stood on every ledge once, each total is what that gardener won,
+  and the highest totals win. If all play as computers would, all tie.
+- No line but `quit` ends a match early, and no line loses or alters a finished day or round.
+- In a week, nobody starts a day with half of the votes. Each ledge's water, and a computer's guess
+  at your price, are in the ranges that NOTES.md gives, and your vote decides the guessed offer.
 
-- **Shares.** Every proposal that's voted on has a whole, nonnegative share for each gardener in
-  reach and nobody else, and they add up to exactly the water remaining. In shares by name, nobody
-  but the proposer gets water unless the line has their whole name, or a start of it other than
-  `me`, `you`, `i` and `keep`. Splitting the line into words, who gets which number, and putting
-  those shares to the vote are only tested.
-- **Votes.** Just the gardeners in reach vote, and a proposal passes just when more than half of
-  their votes are for it. On another's proposal, a computer gardener accepts more than it expects
-  from waiting, and refuses anything else.
-- **Your moves.** `yes`, `y` and `accept` count for the shares on offer, `no`, `n` and `reject`
-  count against them, and no other line casts a vote. A line makes one move at most, and the game
-  makes none for you, unless you're alone on the last ledge. `hint`, `cliff` and `rules` cost no
-  water, and a line that the game refuses changes nothing. Trimming your line, ignoring its
-  capitals, and which lines are read as which shares are only tested.
-- **Several people.** The one who's asked is the highest person below the proposer who has yet to
-  vote. The answer counts as their vote and nobody else's, and earlier votes stand. A proposal is
-  decided only once each of them has voted, and until then a vote gets no reply. That `cliff`,
-  `hint` and `undo` give no vote away is only tested.
-- **Undo.** In a round of a match, while a proposal still waits for someone's vote, `undo` puts the
-  game back just as it was before the last proposal or vote that a person typed on that ledge. It
-  leaves alone the hints, the finished rounds, a computer's proposal and every vote that has been
-  counted. It's refused if no person has moved on that ledge. That it's refused between rounds and
-  in a week is only tested.
-- **Falls.** The water falls only after a rejection, by one ledge, and never off the last. So every
-  day ends with the water shared, after no more proposals than it has ledges.
-- **Computers' proposals.** A computer can always afford a majority, and below the top ledge it
-  proposes the best shares. In a match it does on the top ledge too. Those pass, and no shares that
-  pass leave their proposer more, if everyone votes as a computer does. They depend on votes and
-  water alone, and not on who is a person. Which of two equally cheap majorities it picks is only
-  tested.
-- **Waiting.** After any fall, the next proposal passes and pays each gardener just what it expected
-  from waiting, if people move as computers would. So where two majorities are equally cheap, a
-  person has to pick the one that a computer would (see NOTES.md).
-- **The day's best.** You win your share of the proposal that passed, or nothing if you were left
-  above. No play wins more than the day's "best", and following the backward reasoning wins just
-  that.
-- **The review.** If everyone holds out for their price, the deal that it calls cheapest passes, and
-  none that passes leaves the proposer more. Which of several equally cheap deals it shows, its
-  table and its sentences are only tested.
-- **A match.** After each round everyone climbs one ledge, and votes and water stay. So in a
-  finished match everyone has stood on every ledge exactly once. Each total is the sum of that
-  gardener's shares of the proposals that passed. The winners are just those with the highest total,
-  and an unfinished match has none. If all play as computers would, each total is the top ledge's
-  water. The order of the standings is only tested.
-- **Leaving a match.** `quit` ends a match at any prompt, and no other line ends one before its last
-  round is finished.
-- **Finished days and rounds.** Each is recorded once, by the line that finishes it: a round whole,
-  and a day with what you won and its best. No later line loses, alters or reorders them, in a week
-  or a match, whether it's accepted or refused. So `stet prove` fails for a command that would.
-  Tests also try every command, every key and drawn lines at each prompt, and compare the summary
-  or the reviews and standings before and after. That a day's hints are counted right is only
-  tested.
-- **Dealing.** On a dealt cliff nobody has half of the votes, the last ledge gets 8 to 20 measures,
-  and each drop evaporates 7 to 14. If you start below the top, waiting is worth at least 6 measures
-  to you, the first offer misses that by 1 to 3, and your vote decides it. That dealing always finds
-  such a cliff is only tested.
+The proofs rely on two things that are checked as a cliff is made: each ledge has at least 6 less
+water than the one above, and nobody stands on two ledges.
 
-## What's only tested, or checked as it runs
-- Tested against a plain version of the rules (src/plain.tests and src/referee.tests): the backward
-  reasoning, the figures in each scene, vote and hint however far the water has fallen, that each
-  vote a person had a part in gets its review, and what that review says. Whole matches are too,
-  with their standings, moves that are taken back, and what leaving at any point shows.
-- Tested in other ways: the layout of the screens, the week's summary, the command line, reading a
-  match's file, that a seed repeats its week, that a majority costs at least a fifth of the water
-  when you start on top, and that no line crashes the game.
-- Checked whenever a cliff is made: that each ledge has at least 6 less water than the one above,
-  and that nobody stands on two ledges. The proofs rely on both.
+## What's only tested
+Everything else is only tested, and that includes these things.
+
+- The game doesn't crash or hang, and dealing always finds a cliff that's worth playing.
+- The options and a match's file are read correctly, and each line reaches the game. Capitals and
+  spaces are ignored, and the shares that go to the vote are the ones that were typed.
+- The screens, hints, reviews, standings and summary show the right names and figures, and none
+  gives a vote away early.
+- Of two equally cheap majorities, a computer and the review each pick the one that NOTES.md says.
+- `undo` is refused between rounds and in a week.
+
+Tests compare the reasoning and the screens with a slow, plain version of the rules, in
+src/plain.tests, src/referee.tests and src/review.tests. Tests of whole games are in src/play/, by
+subject, and its transcripts are compared to the byte. To run every check, use
+`stet prove --thorough` and then `stet test --thorough --scripts`.

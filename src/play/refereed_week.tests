@@ -1,4 +1,4 @@
-// Plays a day of a week in every way, and holds each reply against the referee's.
+// Plays the days of a week, and holds each reply against the referee's.
 import ../cliff { Ledge, Measures, Votes }
 import ../deal { Weekday }
 import ../game { Game, game_on }
