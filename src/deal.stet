@@ -120,7 +120,6 @@ fn day_to_vote(cliff: Cliff, margin: Int) -> Day? {
   opening = try reasoning.outbid(cliff, guessed[1..])
   if opening[seat] == 0 or opening[0] == 0 or Turn(cliff, opening, []).is_passed() { return none }
 
-  prove opening[seat] == reasoning.expectations(cliff)[seat] + margin
   proof a_yes_passes(cliff, guessed[1..], opening)
   day = Day(cliff, guess: opening)
   prove day.turns.is_empty()

@@ -21,6 +21,8 @@ pub proof fn best_play_ties(the_match: Match, start: Size) {
   claim the_match.total(the_match.cliff.ledges[start].gardener) == the_match.cliff.water()
 
   first = the_match.rounds[0]
+
+  // The first round is on the match's own cliff, so its shares are the best ones to add up.
   best_play_passes_at_once(first)
   prove first.dawn == the_match.cliff
   best_play_adds_up(the_match, start, first.turns[0].shares, the_match.rounds.size)
