@@ -45,9 +45,13 @@ proof fn best_play_adds_up(the_match: Match, start: Size, best: [Measures], coun
     best_play_adds_up(the_match, start, best, count - 1)
     round = the_match.rounds[count - 1]
     seat = if count <= start + 1 { start + 1 - count } else { best.size + start + 1 - count }
-    reasoning.names_change_nothing(round.dawn, the_match.cliff)
-    best_play_passes_at_once(round)
+
+    // This round pays the gardener the best share of the ledge that it has climbed to.
     prove round.dawn.ledges[seat].gardener == the_match.cliff.ledges[start].gardener
+    prove round.turns.size == 1 and round.turns[0].shares == best by {
+      reasoning.names_change_nothing(round.dawn, the_match.cliff)
+      best_play_passes_at_once(round)
+    }
   }
 }
 
